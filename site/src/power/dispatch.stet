@@ -1,0 +1,84 @@
+// Decides how hard each generator runs. It delivers as much as the lines allow, and then does so at
+// the least cost. So cheaper generators run first, and are cut back when a line would overload.
+import ./circuit { Circuit }
+import ./flow { Flow, Target }
+import ./grid { Grid, to_megawatts }
+import ./simplex { Choice, Constraint }
+
+// This is so far above the price of any fuel that light comes before savings.
+const worth_of_light = 100_000.0
+
+// Each town's demand is cut into slices, and its earlier ones are worth a shade more. That shares a
+// shortage out, where it would otherwise leave one town wholly dark.
+const slices = 4
+const slice_preference = 0.001
+
+// Power that can be put in at a junction, with a `sign` of 1, or taken out, with -1.
+type Bid { junction: Int, sign: F64, choice: Choice }
+
+pub fn dispatch(grid: Grid) -> Flow {
+  claim identical(result.grid, grid)
+
+  Flow.toward(grid, cheapest_target(grid))
+}
+
+fn cheapest_target(grid: Grid) -> Target {
+  circuit = Circuit(grid)
+  bids = bids_of(grid)
+  limits = grid.lines.map(line => Constraint {
+    weights: bids.map(bid => bid.sign * circuit.share(line, bid.junction)),
+    limit: to_megawatts(line.limit),
+  })
+
+  amounts = simplex.maximize(bids.map(bid => bid.choice), balances(circuit, bids) + limits)
+
+  var generated = List.filled(grid.junctions.size, 0.0)
+  var delivered = List.filled(grid.junctions.size, 0.0)
+  for i, bid in bids {
+    edit totals = if bid.sign > 0.0 { generated } else { delivered }
+    totals[bid.junction] += amounts[i]
+  }
+
+  Target {
+    generated,
+    delivered,
+    carried: limits.map(limit => weighted_sum(limit.weights, amounts)),
+  }
+}
+
+fn bids_of(grid: Grid) -> List<Bid> {
+  var bids = List<Bid>()
+  for junction, here in grid.junctions {
+    output = Choice { most: to_megawatts(here.capacity), gain: -F64(here.cost) }
+    bids.push(Bid { junction, sign: 1.0, choice: output })
+    for slice in 0..slices {
+      most = to_megawatts(here.demand) / F64(slices)
+      gain = worth_of_light - slice_preference * F64(slice)
+      bids.push(Bid { junction, sign: -1.0, choice: Choice { most, gain } })
+    }
+  }
+
+  // The solver tries bids in order, so putting the best first saves it many steps.
+  bids.retain(bid => bid.choice.most > 0.0)
+  bids.sort_with((one, other) => one.choice.gain > other.choice.gain)
+  bids
+}
+
+// Each island has to use just what it makes.
+fn balances(circuit: Circuit, bids: [Bid]) -> List<Constraint> {
+  var constraints = List<Constraint>()
+  for junction, island in circuit.islands {
+    if junction != island { continue }
+    weights = bids.map(bid => if circuit.islands[bid.junction] == island { bid.sign } else { 0.0 })
+    constraints.push(Constraint { weights, limit: 0.0 })
+  }
+
+  constraints
+}
+
+fn weighted_sum(weights: [F64], amounts: [F64]) -> F64 {
+  var sum = 0.0
+  for i, weight in weights { sum += weight * amounts[i] }
+
+  sum
+}

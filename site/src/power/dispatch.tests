@@ -1,0 +1,151 @@
+import ./grid { Junction, Line, megawatt }
+
+fn plant(megawatts: Size, cost: Size) -> Junction {
+  Junction { capacity: megawatts * megawatt, cost }
+}
+
+fn town(megawatts: Size) -> Junction { Junction { demand: megawatts * megawatt } }
+
+fn wire(from: Size, to: Size, megawatts: Size, ohms: F64 = 1.0) -> Line {
+  Line { from, to, limit: megawatts * megawatt, ohms }
+}
+
+fn in_megawatts(watts: [Int]) -> List<F64> { watts.map(each => to_megawatts(each).round_to(4)) }
+
+test "the cheapest generator runs first, wherever it is" {
+  flow = dispatch(Grid {
+    junctions: [plant(9, 90), town(10), plant(9, 40), plant(6, 5)],
+    lines: [wire(0, 1, 20), wire(1, 2, 20), wire(2, 3, 20)],
+  })
+
+  expect in_megawatts(flow.generated) == [0.0, 0.0, 4.0, 6.0]
+  expect in_megawatts(flow.carried) == [0.0, -10.0, -6.0]
+}
+
+test "cheap power is stranded behind one weak span" {
+  flow = dispatch(Grid {
+    junctions: [plant(50, 5), Junction {}, town(10), plant(50, 90)],
+    lines: [wire(0, 1, 50), wire(1, 2, 3), wire(3, 2, 50)],
+  })
+
+  expect in_megawatts(flow.generated) == [3.0, 0.0, 0.0, 7.0]
+}
+
+test "a strong new line can overload an old one, so that less gets through" {
+  junctions: List<Junction> = [plant(50, 5), Junction {}, town(20)]
+  lines: List<Line> = [wire(0, 2, 25, ohms: 4.0), wire(1, 2, 5, ohms: 3.0)]
+  expect dispatch(Grid { junctions, lines }).delivered[2] == 20 * megawatt
+
+  // Both ways round now have 4 ohms, so the 5 MW line gets half of whatever is sent.
+  after = dispatch(Grid { junctions, lines: lines + [wire(0, 1, 80, ohms: 1.0)] })
+  expect in_megawatts(after.carried) == [5.0, 5.0, 5.0]
+  expect after.delivered[2] == 10 * megawatt
+}
+
+test "a dear generator pushes back on a full line, and the cheap one is cut to match" {
+  // The line from 0 to 2 gets two thirds of the cheap output, and one third of the dear.
+  flow = dispatch(Grid {
+    junctions: [plant(50, 5), plant(50, 90), town(15)],
+    lines: [wire(0, 2, 8), wire(0, 1, 50), wire(1, 2, 50)],
+  })
+
+  expect in_megawatts(flow.generated) == [9.0, 6.0, 0.0]
+  expect in_megawatts(flow.carried) == [8.0, 1.0, 7.0]
+}
+
+test "a shortage is shared, and an island with no generator stays dark" {
+  flow = dispatch(Grid {
+    junctions: [plant(6, 5), town(8), town(4), town(1)],
+    lines: [wire(0, 1, 20), wire(1, 2, 20), wire(2, 3, 0)],
+  })
+
+  expect in_megawatts(flow.delivered) == [0.0, 4.0, 2.0, 0.0]
+}
+
+const count = 5
+
+type Small = Int where 0 <= it <= 12
+type Spot { capacity: Small, cost: Small, demand: Small }
+type Link { limit: Small, resistance: Small }
+
+// Five junctions, with a possible line between each of the ten pairs.
+fn grid_of(spots: [Spot; 5], links: [Link; 10]) -> Grid {
+  var lines = List<Line>()
+  for to in 0..count {
+    for from in 0..to {
+      link = links[lines.size]
+      lines.push(wire(from, to, link.limit / 2, ohms: F64(link.resistance + 1)))
+    }
+  }
+
+  junctions = spots.map(spot => Junction {
+    ..plant(spot.capacity, spot.cost),
+    demand: spot.demand * megawatt,
+  })
+
+  Grid { junctions, lines }
+}
+
+// A slow model of the physics, which shares nothing with circuit.stet. It lets each junction's
+// voltage settle in turn, and returns what each line then carries.
+fn settled(grid: Grid, injected: [Int]) -> List<F64> {
+  var volts = List.filled(count, 0.0)
+  for sweep in 0..3000 {
+    here = sweep % count
+    var pull = F64(injected[here]), total = 0.0
+    for line in grid.lines {
+      if line.limit == 0 or (line.from != here and line.to != here) { continue }
+      pull += volts[line.from + line.to - here] / line.ohms
+      total += 1.0 / line.ohms
+    }
+
+    if total > 0.0 { volts[here] = pull / total }
+  }
+
+  grid.lines.map(line => if line.limit == 0 {
+    0.0
+  } else {
+    (volts[line.from] - volts[line.to]) / line.ohms
+  })
+}
+
+test "every line carries what its resistance gives it, to within 20 watts" (
+  spots: [Spot; 5],
+  links: [Link; 10],
+) {
+  grid = grid_of(spots, links)
+  flow = dispatch(grid)
+  expected = settled(grid, List.filled_by(count, i => flow.generated[i] - flow.delivered[i]))
+  for i, watts in flow.carried { expect (F64(watts) - expected[i]).abs() < 20.0 }
+}
+
+// Whether 10 kW more could go from one junction to another, with no line overloaded.
+fn has_room(flow: Flow, from: Int, to: Int) -> Bool {
+  islands = circuit.find_islands(flow.grid)
+  if islands[from] != islands[to] { return false }
+
+  var injected = List.filled(count, 0)
+  injected[from] += 10_000
+  injected[to] -= 10_000
+  for i, extra in settled(flow.grid, injected) {
+    if (F64(flow.carried[i]) + extra).abs() > F64(flow.grid.lines[i].limit) + 0.001 { return false }
+  }
+
+  true
+}
+
+test "only a full line keeps a generator from a short town, or from relieving a dearer one" (
+  spots: [Spot; 5],
+  links: [Link; 10],
+) {
+  grid = grid_of(spots, links)
+  flow = dispatch(grid)
+  for from, idle in grid.junctions {
+    if idle.capacity - flow.generated[from] < 10_000 { continue }
+    for to, other in grid.junctions {
+      is_short = other.demand - flow.delivered[to] >= 10_000
+      is_dearer = other.cost > idle.cost and flow.generated[to] >= 10_000
+      if is_short or is_dearer { expect not has_room(flow, from, to) }
+    }
+  }
+}
