@@ -1,0 +1,15 @@
+// What a town pays. A unit is one megawatt-hour.
+
+pub const tariff = 100
+pub const watt_hours_per_unit = 1_000_000
+
+pub type Bill { pub readonly units: Size, pub readonly dollars: Size }
+  claim @dollars == @units * 100
+
+pub fn Bill.for_energy(watt_hours: Size) -> Bill {
+  // Every whole unit is billed, and a part of one never is.
+  claim result.units * 1_000_000 <= watt_hours < (result.units + 1) * 1_000_000
+
+  units = watt_hours / watt_hours_per_unit
+  Bill { units, dollars: units * tariff }
+}
