@@ -46,7 +46,7 @@ fn Works.carry_out(edit self, order: Order) {
 }
 
 pub fn Works.after(self, orders: [Order]) -> Works {
-  var works = self
+  var works = copy self
   for order in orders { works.carry_out(order) }
 
   works

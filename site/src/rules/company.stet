@@ -1,0 +1,105 @@
+// The company over its thirty years. A game is a list of moves, and everything follows from those.
+import json { Json }
+import ./calendar { Year, last_year }
+import ./report { Census, Report }
+import ./works { Order, Works }
+
+pub const starting_cash = 5_000_000
+
+pub type Move = build(orders: List<Order>) | run_year
+
+pub Move is Json
+
+// What the books keep of a year that's over. `cash` is what was in the bank at its end.
+pub data Record { year: Int, units_wanted: Int, units_sold: Int, lit: Int, profit: Int, cash: Int }
+
+pub type Company {
+  pub readonly works: Works,
+  census: Census,
+  pub readonly cash: Int,
+  pub readonly spent: Int,
+  pub readonly records: List<Record>,
+}
+  // Every dollar is accounted for.
+  claim @cash == starting_cash + @records.sum(record => record.profit) - @spent
+  claim @records.size <= 30
+
+pub fn Company.new() -> Company {
+  Company {
+    works: Works(),
+    census: report.first_census(),
+    cash: starting_cash,
+    spent: 0,
+    records: [],
+  }
+}
+
+// A move that the rules refuse is skipped, so any saved list gives a sound company.
+pub fn Company.after(moves: [Move]) -> Company {
+  var company = Company()
+  for move in moves {
+    match move {
+      :build(orders) => _ = company.build(orders)
+      :run_year => _ = company.run_year()
+    }
+  }
+
+  company
+}
+
+pub fn Company.is_finished(self) -> Bool { @records.size == last_year }
+
+// The year that's about to be run, or the last one once they're all over.
+pub fn Company.year(self) -> Year { min(@records.size + 1, last_year) }
+
+// A company that's overdrawn can still take things down, since that's free.
+pub fn Company.can_afford(self, price: Size) -> Bool { price == 0 or price <= @cash }
+
+pub fn Company.build(edit self, orders: [Order]) -> Bool {
+  spec quoted = (old @works).price_of_all(orders)
+  claim result == (orders.all(order => order.is_possible()) and quoted <= max(0, old @cash))
+  claim if result { @cash == old @cash - quoted } else { identical(self, old self) }
+
+  // Building never makes money, and never runs up a debt.
+  claim min(0, old @cash) <= @cash <= old @cash
+
+  price = @works.price_of_all(orders)
+  if not orders.all(order => order.is_possible()) or not @can_afford(price) { return false }
+  self = @supposing(orders)
+  true
+}
+
+// Once the thirty years are over, this changes nothing, and returns the last one's report again.
+pub fn Company.run_year(edit self) -> Report {
+  claim @records.size == min(old @records.size + 1, 30)
+  claim if old @records.size < 30 {
+    @cash == old @cash + result.profit()
+  } else {
+    identical(self, old self)
+  }
+
+  outcome = Report(@works, @census, @year())
+  if @is_finished() { return outcome }
+
+  @cash += outcome.profit()
+  @records.push(record_of(outcome, @cash))
+  if not @is_finished() { @census = outcome.next_census() }
+  outcome
+}
+
+fn record_of(outcome: Report, cash: Int) -> Record {
+  Record {
+    year: outcome.year,
+    units_wanted: outcome.accounts.sum(account => account.units_wanted),
+    units_sold: outcome.accounts.sum(account => account.bill.units),
+    lit: outcome.lit(),
+    profit: outcome.profit(),
+    cash,
+  }
+}
+
+// The company as it would be after some orders, whether or not it can pay for them.
+pub fn Company.supposing(self, orders: [Order]) -> Company {
+  price = @works.price_of_all(orders)
+  Company { ..copy self, works: @works.after(orders), cash: @cash - price, spent: @spent + price }
+}

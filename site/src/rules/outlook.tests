@@ -1,0 +1,32 @@
+import ./company { Move }
+import ./works { Order }
+
+test "a preview is just what happens after buying" {
+  plan: List<Order> = [:line(:alderby_kingsmead, some(:timber)), :plant(:kingsmead, 2)]
+  preview = Outlook(Company.after([:run_year]).supposing(plan))
+  moves: List<Move> = [:run_year, :build(plan)]
+  expect preview.records == Company.after(moves + List.filled(29, Move.run_year)).records
+  expect preview.now().year == 2 and preview.in_year(30).year == 30
+}
+
+test "the dam's spare power is stranded only once something needs it" {
+  expect readings.stranded(Outlook(Company()).now().flows.evening, :heron_dam) == 0
+
+  // Saltmouth's diesel is dearer, but no wire leads there.
+  apart = Outlook(Company().supposing([:plant(:saltmouth, 1)]))
+  expect readings.stranded(apart.now().flows.evening, :heron_dam) == 0
+
+  // The two towns want 9.4 MW, and the dam has 12 MW behind an 8 MW line.
+  joined = Outlook(Company().supposing([:line(:alderby_kingsmead, some(:timber))]))
+  expect readings.stranded(joined.now().flows.evening, :heron_dam) == 4_000_000
+}
+
+test "a new town's load is reported against the old line that it fills" {
+  before = Outlook(Company())
+  after = Outlook(Company().supposing([:line(:alderby_kingsmead, some(:timber))]))
+
+  // Alderby alone has about 6,050 people in year 20, who want 1,380 W each.
+  expect overloads(before, after) == [Overload { route: :heron_alderby, year: 1, was: 20 }]
+  expect overloads(before, before).is_empty()
+  expect before.year_short(:alderby) == 20 and before.year_short(:kingsmead) is none
+}
