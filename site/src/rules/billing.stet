@@ -1,10 +1,10 @@
 // What a town pays. A unit is one megawatt-hour.
 
-pub const tariff = 100
+pub const tariff = 70
 pub const watt_hours_per_unit = 1_000_000
 
 pub type Bill { pub readonly units: Size, pub readonly dollars: Size }
-  claim @dollars == @units * 100
+  claim @dollars == @units * 70
 
 pub fn Bill.for_energy(watt_hours: Size) -> Bill {
   // Every whole unit is billed, and a part of one never is.

@@ -7,7 +7,7 @@ test "each event does what the almanac says" {
   expect event_in(smelter_year) == Event.smelter
   expect [14, 15, 30].map(year => demand(:slatewell, 0, year, :night))
     == [0, 15_000_000, 15_000_000]
-  expect event_in(18) == Event.strike and fuel_price(:coal, 18) == 96 and fuel_price(:gas, 18) == 76
+  expect event_in(18) == Event.strike and fuel_price(:coal, 18) == 70 and fuel_price(:gas, 18) == 55
   expect event_in(21) == Event.calm and output(:wind, 21, :evening) == 1_200_000
 }
 

@@ -4,7 +4,7 @@ import ./calendar { Year, last_year }
 import ./report { Census, Report }
 import ./works { Order, Works }
 
-pub const starting_cash = 5_000_000
+pub const starting_cash = 8_000_000
 
 pub type Move = build(orders: List<Order>) | run_year
 

@@ -1,6 +1,6 @@
 test "cash pays for purchases, and takes in each year's profit" {
   company = Company.after([:run_year, :build([:plant(:thornby, 2)])])
-  expect company.cash == 5_000_000 + 798_109 - 1_200_000
+  expect company.cash == 8_000_000 + 308_799 - 1_200_000
   expect company.year() == 2
 }
 

@@ -8,8 +8,8 @@ test "the first year's books, worked out by hand" {
   // Alderby takes 1.8 MW for 10 hours, 2.4 MW for 5 and 1.08 MW for 9, or 14,497.8 MWh a year.
   report = first_year([])
   expect report.accounts.map(account => account.bill.units) == [0, 14_497, 0, 0, 0, 0, 0, 0]
-  expect (report.sales(), report.fuel, report.upkeep) == (1_449_700, 57_991, 593_600)
-  expect report.profit() == 798_109
+  expect (report.sales(), report.fuel, report.upkeep) == (1_014_790, 57_991, 648_000)
+  expect report.profit() == 308_799
   expect (report.lit(), report.people()) == (2_400, 32_600)
 }
 

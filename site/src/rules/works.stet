@@ -15,7 +15,7 @@ pub Order is Json
 pub fn Order.is_possible(self) -> Bool {
   match self {
     :line(_, _) => true
-    :plant(place, units) => units <= (place.plant?.most_units else 0)
+    :plant(place, units) => units <= (place.plant?.most else 0)
   }
 }
 

@@ -1,14 +1,14 @@
 test "the company starts with one dam and one village" {
   expect Place.all.filter(place => Works().reaches(place)) == [:heron_dam, :alderby]
-  expect Works().upkeep() == 593_600  // That's 4% of $14M and of 12 km at $70,000.
+  expect Works().upkeep() == 648_000  // That's 4% of $15M and of 12 km at $100,000.
 }
 
 test "only what's new is paid for" {
   works = Works()
   expect works.price_of(:line(:heron_alderby, some(:timber))) == 0
-  expect works.price_of(:line(:heron_alderby, some(:steel))) == 3_120_000
+  expect works.price_of(:line(:heron_alderby, some(:steel))) == 4_560_000
   expect works.price_of(:line(:heron_alderby, none)) == 0
-  expect works.price_of(:plant(:heron_dam, 3)) == 28_000_000
+  expect works.price_of(:plant(:heron_dam, 3)) == 30_000_000
   expect works.price_of(:plant(:heron_dam, 0)) == 0
 }
 
