@@ -38,3 +38,6 @@
 @media (prefers-reduced-motion: reduce) {
   svg * { animation: none !important; transition: none !important; }
 }
+
+.gain { color: var(--gain); }
+.loss { color: var(--full); }

@@ -1,13 +1,9 @@
 import ./map/map { ValleyMap }
-import ./rules/calendar { Period }
-
-var period = Period.evening
+import ./panels/top_bar { TopBar }
 
 view Page() {
-  <main class="time-{@period.name}">
-    for choice in Period.all {
-      <button aria-pressed={choice == @period} on.click={@period = choice}>{choice.title}</button>
-    }
+  <main>
+    <TopBar/>
     <ValleyMap/>
   </main>
 }

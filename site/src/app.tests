@@ -1,4 +1,5 @@
 import test_tabs { css, open_tab }
+import ./player { open_after, standing, years }
 
 with test_tabs
 
@@ -7,4 +8,26 @@ test "the valley is lit for the chosen time of day" {
   expect tab.count(css(".time-evening .scenery")) == 1
   tab.click("Night")
   expect tab.count(css(".time-night .scenery")) == 1
+}
+
+test "a year brings in its profit and grows the village, and Undo takes it back" {
+  tab = open_tab("/")
+  expect standing(tab) == ["1 of 30", "$8.0M", "$309k", "2,400"]
+  expect tab.is_disabled("Undo")
+
+  // 2,520 people at 1,020 W take 15,527 units, for $1,086,890 less $62,109 and $648,000.
+  tab.click("Run the year")
+  expect standing(tab) == ["2 of 30", "$8.3M", "$377k", "2,520"]
+  tab.click("Undo")
+  expect standing(tab) == ["1 of 30", "$8.0M", "$309k", "2,400"]
+}
+
+test "the game outlasts a reload, and a save that can't be read starts a new one" {
+  tab = open_after(years(3))
+  tab.click("Run the year")
+  tab.reload()
+  expect standing(tab)[0] == "5 of 30"
+  tab.store(:local, "game", "[nonsense")
+  tab.reload()
+  expect standing(tab)[0] == "1 of 30"
 }

@@ -1,6 +1,17 @@
 // The picture of the valley.
+import ../game
+import ../rules/calendar { Period }
 import ./scenery { Scenery }
 
 pub view ValleyMap() {
-  <div class="map"><Scenery/></div>
+  <section class="map time-{game.period.name}" aria-label="The valley">
+    <Scenery/>
+    <div class="segmented periods" role="group" aria-label="Time of day">
+      for period in Period.all {
+        <button aria-pressed={period == game.period} on.click={game.show_period(period)}>
+          {period.title}
+        </button>
+      }
+    </div>
+  </section>
 }

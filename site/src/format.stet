@@ -1,0 +1,27 @@
+// How figures are written.
+
+// Watts as megawatts to one decimal place, with no sign or unit.
+pub fn power(watts: Int) -> Text { tenths(watts.abs(), 100_000) }
+
+pub fn megawatts(watts: Int) -> Text { "{power(watts)} MW" }
+
+pub fn money(dollars: Int) -> Text {
+  thousands = (dollars.abs() + 500) / 1000
+  if thousands == 0 { return "$0" }
+
+  sign = if dollars < 0 { "−" } else { "" }
+  if thousands < 1000 { "{sign}${thousands}k" } else { "{sign}${tenths(dollars.abs(), 100_000)}M" }
+}
+
+pub fn money_change(dollars: Int) -> Text {
+  if dollars >= 500 { "+{money(dollars)}" } else { money(dollars) }
+}
+
+fn tenths(amount: Int, tenth: Int) -> Text {
+  count = (amount + tenth / 2) / tenth
+  "{count / 10}.{count % 10}"
+}
+
+expect [0, 49_999, 50_000, -7_999_998].map(power) == ["0.0", "0.0", "0.1", "8.0"]
+expect [-499, 308_799, 999_500, -12_340_000].map(money) == ["$0", "$309k", "$1.0M", "−$12.3M"]
+expect [70, 600, -600].map(money_change) == ["$0", "+$1k", "−$1k"]

@@ -1,0 +1,2 @@
+.map { position: relative; grid-area: map; overflow: hidden; border-radius: 12px; }
+.periods { position: absolute; top: 0.6rem; left: 0.6rem; }
