@@ -3,6 +3,8 @@ import json
 import test_tabs { BrowserTab, css, open_blank_tab }
 import ./game { Saved }
 import ./rules/company { Move }
+import ./rules/valley { Route }
+import ./rules/works { Order }
 
 pub fn open_after(moves: List<Move>) -> BrowserTab {
   tab = open_blank_tab()
@@ -15,3 +17,8 @@ pub fn years(count: Size) -> List<Move> { List.filled(count, Move.run_year) }
 
 // The year, the cash, the profit and the people with light.
 pub fn standing(tab: BrowserTab) -> List<Text> { tab.texts(css(".standing dd")) }
+
+pub fn timber(route: Route) -> Order { :line(route, some(:timber)) }
+
+// Alderby and Kingsmead want 9.4 MW in the evening, through the dam's one 8 MW line.
+pub fn open_overloaded() -> BrowserTab { open_after([:build([timber(:alderby_kingsmead)])]) }

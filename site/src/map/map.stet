@@ -1,11 +1,22 @@
 // The picture of the valley.
 import ../game
 import ../rules/calendar { Period }
+import ./layout
+import ./routes { Network, RouteTags }
 import ./scenery { Scenery }
 
 pub view ValleyMap() {
   <section class="map time-{game.period.name}" aria-label="The valley">
     <Scenery/>
+    <svg
+      class="network"
+      viewBox="0 0 {layout.width} {layout.height}"
+      role="group"
+      aria-label="Places and lines"
+    >
+      <Network/>
+      <RouteTags/>
+    </svg>
     <div class="segmented periods" role="group" aria-label="Time of day">
       for period in Period.all {
         <button aria-pressed={period == game.period} on.click={game.show_period(period)}>

@@ -1,0 +1,36 @@
+import test_tabs { BrowserTab, css }
+import ../player { open_after, open_overloaded, timber }
+
+with test_tabs
+
+// How far the first span of a line hangs below the straight way between its ends.
+fn drawn_sag(tab: BrowserTab, route: Route) -> F64 {
+  path = tab.attribute(css("[data-line={route.name}] .wire"), "d") else panic("no wire")
+  numbers = path.split(' ').list().filter_map(word => word.to_float())
+  ((numbers[3] - (numbers[1] + numbers[5]) / 2.0) / 2.0).round()
+}
+
+test "a wire sags with its load, and turns red at its limit" {
+  tab = open_overloaded()
+  expect tab.texts(css(".network .tag.full")) == ["8.0"]
+  expect drawn_sag(tab, :heron_alderby) == 24.0
+
+  // At night the towns take 45% of 2.4 and 7 MW, which is 53% of the limit.
+  tab.click("Night")
+  expect tab.texts(css(".network .tag.easy")) == ["4.2", "3.2"]
+  expect drawn_sag(tab, :heron_alderby) == 8.0
+}
+
+test "power divides round a loop by resistance" {
+  // The loop is 12 + 15 + 22 km. The dam's line to Alderby takes (2.4 × 37 + 1.8 × 22) / 49 MW.
+  tab = open_after([:build([timber(:heron_thornby), timber(:alderby_thornby)])])
+  expect tab.texts(css(".network .tag")) == ["2.6", "1.6", "0.2"]
+  expect tab.count(css(".current.backward")) == 0
+}
+
+test "power that goes against a route's own direction is drawn running backward" {
+  tab = open_after([:build([timber(:fold_alderby)])])
+  expect tab.texts(css(".network .tag")) == ["3.4", "1.0"]
+  expect tab.count(css(".current.backward")) == 1
+  expect tab.count(css("[data-line=fold_alderby] .backward")) == 1
+}
