@@ -2,6 +2,7 @@
 import ../game
 import ../rules/calendar { Period }
 import ./layout
+import ./places { Buildings, PlaceLabels }
 import ./routes { Network, RouteTags }
 import ./scenery { Scenery }
 
@@ -14,7 +15,9 @@ pub view ValleyMap() {
       role="group"
       aria-label="Places and lines"
     >
+      <Buildings/>
       <Network/>
+      <PlaceLabels/>
       <RouteTags/>
     </svg>
     <div class="segmented periods" role="group" aria-label="Time of day">

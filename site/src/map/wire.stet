@@ -87,7 +87,7 @@ fn wire_path(from: Point, to: Point, wire: Wire, load: F64) -> Text {
 // A line's tag goes beside its middle span, on the side that the wire sags away from.
 pub fn tag_position(from: Point, to: Point) -> Point {
   slope = ((to.y - from.y) / (to.x - from.x)).clamp(-1.0, 1.0)
-  from.toward(to, 0.5).moved(38.0 * slope, -56.0 + 14.0 * slope.abs())
+  from.toward(to, 0.5).moved(32.0 * slope, -56.0 + 18.0 * slope.abs())
 }
 
 // A label with an arrow that points the way that the power goes.

@@ -16,3 +16,7 @@ pub table Plant | unit: Str       | megawatts: Size | price: Size | fuel: Size |
   gas           | "gas turbine"   | 15              | 8_000_000   | 55         | 3
   diesel        | "diesel set"    | 2               | 600_000     | 90         | 3
 }
+
+pub fn Plant.source(self) -> Text {
+  if self is :dam | :falls { "hydro" } else { @name }
+}
