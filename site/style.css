@@ -41,3 +41,18 @@
 
 .gain { color: var(--gain); }
 .loss { color: var(--full); }
+
+.panel {
+  display: flex;
+  flex-direction: column;
+  gap: 0.5rem;
+  padding: 0.75rem 0.9rem;
+  border: 1px solid var(--border);
+  border-radius: 12px;
+  background: var(--card);
+}
+.panel > header { display: flex; align-items: center; justify-content: space-between; gap: 0.5rem; }
+.panel h2 { margin: 0; font-size: 1.15rem; }
+.panel p { margin: 0; }
+.panel ul { display: grid; gap: 0.4rem; margin: 0; padding: 0; list-style: none; }
+.panel li { margin: 0; }

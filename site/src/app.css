@@ -8,6 +8,8 @@ main {
   padding: 0.75rem;
 }
 
+aside { display: flex; flex-direction: column; gap: 0.75rem; grid-area: side; }
+
 @media (width < 960px) {
   main { grid-template: "top" "map" "side" "timeline" "books" / minmax(0, 1fr); }
 }

@@ -1,9 +1,14 @@
 import ./map/map { ValleyMap }
+import ./game
+import ./panels/inspector { Inspector }
 import ./panels/top_bar { TopBar }
 
 view Page() {
   <main>
     <TopBar/>
     <ValleyMap/>
+    <aside tabindex="-1">
+      if game.selection is some(subject) { <Inspector subject={subject}/> }
+    </aside>
   </main>
 }

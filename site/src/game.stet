@@ -4,6 +4,9 @@ import storage
 import ./rules/calendar { Period }
 import ./rules/company { Company, Move }
 import ./rules/outlook { Outlook }
+import ./rules/valley { Place, Route }
+
+pub type Subject = place(Place) | route(Route)
 
 pub data Saved { moves: List<Move> = [] }
 
@@ -16,11 +19,13 @@ pub live outlook = Outlook(@company)
 pub live has_begun = not @saved.value.moves.is_empty()
 
 // These are what the map shows.
+pub var selection: Subject? = none
 pub var period = Period.evening
 pub live works = @outlook.works
 pub live report = @outlook.now()
 pub live flow = @report.flows.during(@period)
 
+pub fn select(subject: Subject?) { @selection = subject }
 pub fn show_period(chosen: Period) { @period = chosen }
 
 pub live can_run_year = not @company.is_finished()

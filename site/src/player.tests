@@ -22,3 +22,6 @@ pub fn timber(route: Route) -> Order { :line(route, some(:timber)) }
 
 // Alderby and Kingsmead want 9.4 MW in the evening, through the dam's one 8 MW line.
 pub fn open_overloaded() -> BrowserTab { open_after([:build([timber(:alderby_kingsmead)])]) }
+
+// A place or a route on the map.
+pub fn spot(title: Str) -> Text { css(".hotspot[aria-label='{title}']") }

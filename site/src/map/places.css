@@ -12,3 +12,5 @@ text {
 .working { fill: var(--lamp); }
 .held { fill: var(--strained); font-weight: 600; }
 .short { fill: #ff9c8d; font-weight: 600; }
+
+.outline { fill: transparent; stroke: var(--outline, transparent); stroke-width: 1.5; stroke-dasharray: 5 5; }

@@ -6,6 +6,7 @@ import ../rules/readings
 import ../rules/valley { Place }
 import ../rules/works { Works }
 import ./buildings { Cairn, Generator, GlowGradient, Town }
+import ./hotspot { Hotspot }
 import ./layout { position }
 
 pub view Buildings() {
@@ -29,13 +30,22 @@ pub view Buildings() {
 }
 
 pub view PlaceLabels() {
-  for place in Place.all { <PlaceLabel place={place}/> }
+  for place in Place.all {
+    <Hotspot
+      subject={:place(place)}
+      label={place.title}
+      on.press={game.select(some(:place(place)))}
+    >
+      <PlaceLabel place={place}/>
+    </Hotspot>
+  }
 }
 
 view PlaceLabel(place: Place) {
   live caption = caption_of(place, game.works, game.flow)
 
   <g class="place" data-place={place.name} transform="translate({position(place).svg()})">
+    <ellipse class="outline" cy="8" rx="72" ry="56"/>
     <text class="name" y="33">{place.title}</text>
     <text class="caption {@caption.tone.name}" y="50">{@caption.text}</text>
     if place.is_town() and readings.is_running(game.flow, place) {

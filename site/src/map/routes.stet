@@ -3,6 +3,7 @@ import ../format
 import ../game
 import ../rules/readings
 import ../rules/valley { Place, Route }
+import ./hotspot { Hotspot }
 import ./layout { position }
 import ./wire { FlowTag, PowerLine, Terminal }
 
@@ -17,6 +18,7 @@ pub view Network() {
         watts={readings.carried(game.flow, route)}
         load={readings.load(game.flow, route)}
       />
+      <Reach route={route}/>
     </g>
   }
   for place in Place.all {
@@ -24,9 +26,29 @@ pub view Network() {
   }
 }
 
+// A wide, unseen stroke, so that a click anywhere along a route counts.
+view Reach(route: Route) {
+  live path = "M {position(route.from).svg()} L {position(route.to).svg()}"
+
+  <path
+    class="reach"
+    d={@path}
+    transform="translate(0 -20)"
+    aria-hidden="true"
+    on.click={game.select(some(:route(route)))}
+  />
+}
+
 pub view RouteTags() {
   for route in Route.all {
-    if game.works.wire(route) is not none { <LineTag route={route}/> }
+    if game.works.wire(route) is none { continue }
+    <Hotspot
+      subject={:route(route)}
+      label={route.title()}
+      on.press={game.select(some(:route(route)))}
+    >
+      <LineTag route={route}/>
+    </Hotspot>
   }
 }
 

@@ -1,0 +1,1 @@
+.reach { stroke: transparent; stroke-width: 36; cursor: pointer; }

@@ -1,0 +1,102 @@
+// The place or the route that's selected on the map.
+import icons { Icon }
+import ../format
+import ../game { Subject }
+import ../power/flow { Flow }
+import ../rules/readings
+import ../rules/report { Account }
+import ../rules/valley { Place, Route }
+
+pub view Inspector(subject: Subject) {
+  <section class="panel inspector" aria-label="Selection">
+    <header>
+      <h2>
+        match subject {
+          :place(place) => "{place.title}"
+          :route(route) => "{route.title()}"
+        }
+      </h2>
+      <button class="ghost icon small" aria-label="Close" on.click={game.select(none)}>
+        <Icon name={icons.x}/>
+      </button>
+    </header>
+    match subject {
+      :place(place) => <PlaceDetails place={place}/>
+      :route(route) => <RouteDetails route={route}/>
+    }
+  </section>
+}
+
+view RouteDetails(route: Route) {
+  <p class="summary">"{route.km} km. {describe_line(game.flow, route)}"</p>
+}
+
+fn describe_line(flow: Flow, route: Route) -> Text {
+  (watts, limit) = (readings.carried(flow, route), readings.limit(flow, route))
+  if limit == 0 { return "There’s no line here." }
+  if watts.abs() < readings.negligible { return "It carries nothing." }
+
+  end = if watts > 0 { route.to } else { route.from }
+  "It carries {format.power(watts)} of its {format.megawatts(limit)} toward {end.title}."
+}
+
+view PlaceDetails(place: Place) {
+  if game.report.account(place) is some(account) {
+    <p class="summary">{describe_town(account)}</p>
+  } else if place.plant is none {
+    <p class="summary">"Nobody lives here, but lines can meet."</p>
+  }
+  <Balance place={place}/>
+}
+
+fn describe_town(account: Account) -> Text {
+  people = account.people.with_commas()
+  if account.lit == 0 {
+    return "Its {people} people have no light, so it isn’t growing."
+  }
+
+  who = if account.is_fully_lit() { "All" } else { "{account.lit.with_commas()} of" }
+  "{who} its {people} people have light, and {account.newcomers().with_commas()} more are coming."
+}
+
+// Power that comes to a junction, or that leaves it if `watts` is negative.
+data Entry { key label: Text, watts: Int }
+
+fn entries_at(flow: Flow, place: Place) -> List<Entry> {
+  var entries: List<Entry> = [
+    Entry { label: "Made here", watts: readings.generated(flow, place) },
+    Entry { label: "Used here", watts: -readings.delivered(flow, place) },
+  ]
+  for route in Route.all {
+    if not route.touches(place) { continue }
+    entries.push(Entry {
+      label: route.far_end(place).title,
+      watts: readings.arriving(flow, route, place),
+    })
+  }
+
+  entries
+}
+
+view Balance(place: Place) {
+  live entries = entries_at(game.flow, place)
+
+  if @entries.any(entry => entry.watts >= readings.negligible) {
+    <div class="balance">
+      <Side title="In" entries={@entries.filter(entry => entry.watts > 0)}/>
+      <Side title="Out" entries={@entries.filter(entry => entry.watts < 0)}/>
+    </div>
+  }
+}
+
+view Side(title: Str, entries: List<Entry>) {
+  <dl aria-label={title}>
+    <div class="total">
+      <dt>{title}</dt><dd>{format.megawatts(entries.sum(entry => entry.watts))}</dd>
+    </div>
+    for entry in entries {
+      if entry.watts.abs() < readings.negligible { continue }
+      <div><dt>{entry.label}</dt><dd>{format.power(entry.watts)}</dd></div>
+    }
+  </dl>
+}
