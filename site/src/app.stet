@@ -1,6 +1,7 @@
 import ./map/map { ValleyMap }
 import ./game
 import ./panels/inspector { Inspector }
+import ./panels/plan { Plan }
 import ./panels/top_bar { TopBar }
 
 view Page() {
@@ -9,6 +10,7 @@ view Page() {
     <ValleyMap/>
     <aside tabindex="-1">
       if game.selection is some(subject) { <Inspector subject={subject}/> }
+      if game.preview is not none { <Plan/> }
     </aside>
   </main>
 }

@@ -5,6 +5,7 @@ import ./rules/calendar { Period }
 import ./rules/company { Company, Move }
 import ./rules/outlook { Outlook }
 import ./rules/valley { Place, Route }
+import ./rules/works { Order }
 
 pub type Subject = place(Place) | route(Route)
 
@@ -12,28 +13,55 @@ pub data Saved { moves: List<Move> = [] }
 
 pub Saved is Json
 
-live saved = storage.slot("game", Saved {})
+live saved = storage.slot("game", Saved {}, on.outside_change: discard())
 
 pub live company = Company.after(@saved.value.moves)
 pub live outlook = Outlook(@company)
-pub live has_begun = not @saved.value.moves.is_empty()
 
-// These are what the map shows.
+// The draft has each order as it was given, for Undo, and the plan has only their net effect.
+var draft: List<Order> = []
+pub live plan = @company.works.orders_for(@company.works.after(@draft))
+pub live preview = if @plan.is_empty() { none } else { some(Outlook(@company.supposing(@plan))) }
+
+// These are what the map shows, which includes the plan.
 pub var selection: Subject? = none
 pub var period = Period.evening
-pub live works = @outlook.works
-pub live report = @outlook.now()
+pub live shown = @preview else @outlook
+pub live works = @shown.works
+pub live report = @shown.now()
 pub live flow = @report.flows.during(@period)
 
 pub fn select(subject: Subject?) { @selection = subject }
 pub fn show_period(chosen: Period) { @period = chosen }
 
-pub live can_run_year = not @company.is_finished()
+// Picking an empty route plans the cheapest line along it, so that one click gives a preview.
+pub fn pick_route(route: Route) {
+  @selection = some(:route(route))
+  if @works.wire(route) is none { propose(:line(route, some(:timber))) }
+}
+
+pub fn propose(order: Order) {
+  if order != @works.reverting(order) { @draft.push(order) }
+}
+
+pub fn discard() { @draft = [] }
+
+pub fn build() { record(:build(@plan)) }
+
+// Time waits for a plan to be settled, or the player might take it to have been built.
+pub live can_run_year = @plan.is_empty() and not @company.is_finished()
 
 pub fn run_year() {
   if @can_run_year { record(:run_year) }
 }
 
-pub fn undo() { @saved.change(it => _ = it.moves.pop()) }
+pub live can_undo = not @draft.is_empty() or not @saved.value.moves.is_empty()
 
-fn record(move: Move) { @saved.change(it => it.moves.push(move)) }
+pub fn undo() {
+  if @draft.pop() is none { @saved.change(it => _ = it.moves.pop()) }
+}
+
+fn record(move: Move) {
+  @saved.change(it => it.moves.push(move))
+  discard()
+}

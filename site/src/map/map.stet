@@ -3,7 +3,7 @@ import ../game
 import ../rules/calendar { Period }
 import ./layout
 import ./places { Buildings, PlaceLabels }
-import ./routes { Network, RouteTags }
+import ./routes { Network, RouteButtons, Surveys }
 import ./scenery { Scenery }
 
 pub view ValleyMap() {
@@ -15,10 +15,11 @@ pub view ValleyMap() {
       role="group"
       aria-label="Places and lines"
     >
+      <Surveys/>
       <Buildings/>
       <Network/>
+      <RouteButtons/>
       <PlaceLabels/>
-      <RouteTags/>
     </svg>
     <div class="segmented periods" role="group" aria-label="Time of day">
       for period in Period.all {

@@ -45,7 +45,7 @@ view PlaceLabel(place: Place) {
   live caption = caption_of(place, game.works, game.flow)
 
   <g class="place" data-place={place.name} transform="translate({position(place).svg()})">
-    <ellipse class="outline" cy="8" rx="72" ry="56"/>
+    <ellipse class="outline" cy="8" rx="62" ry="54"/>
     <text class="name" y="33">{place.title}</text>
     <text class="caption {@caption.tone.name}" y="50">{@caption.text}</text>
     if place.is_town() and readings.is_running(game.flow, place) {

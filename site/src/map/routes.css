@@ -1,1 +1,7 @@
-.reach { stroke: transparent; stroke-width: 36; cursor: pointer; }
+.reach { stroke: transparent; stroke-width: 46; cursor: pointer; }
+.survey { stroke: #ffffff30; stroke-width: 2; stroke-dasharray: 1 8; stroke-linecap: round; }
+.survey.offered { stroke: #ffffffb0; }
+.survey.doomed { stroke: var(--full); stroke-dasharray: 8 8; }
+
+.plus circle { fill: #12172ab0; stroke: var(--outline, #ffffff50); stroke-width: 1.5; }
+.plus path { stroke: var(--planned); stroke-width: 2.4; stroke-linecap: round; }

@@ -6,6 +6,7 @@ import ../power/flow { Flow }
 import ../rules/readings
 import ../rules/report { Account }
 import ../rules/valley { Place, Route }
+import ./shop { UnitChoices, WireChoices }
 
 pub view Inspector(subject: Subject) {
   <section class="panel inspector" aria-label="Selection">
@@ -29,6 +30,7 @@ pub view Inspector(subject: Subject) {
 
 view RouteDetails(route: Route) {
   <p class="summary">"{route.km} km. {describe_line(game.flow, route)}"</p>
+  if not game.company.is_finished() { <WireChoices route={route}/> }
 }
 
 fn describe_line(flow: Flow, route: Route) -> Text {
@@ -45,6 +47,9 @@ view PlaceDetails(place: Place) {
     <p class="summary">{describe_town(account)}</p>
   } else if place.plant is none {
     <p class="summary">"Nobody lives here, but lines can meet."</p>
+  }
+  if place.plant is some(plant) and not game.company.is_finished() {
+    <UnitChoices place={place} plant={plant}/>
   }
   <Balance place={place}/>
 }

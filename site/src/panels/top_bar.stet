@@ -19,7 +19,7 @@ pub view TopBar() {
       <div><dt>"People with light"</dt><dd>{game.outlook.now().lit().with_commas()}</dd></div>
     </dl>
     <div class="controls">
-      <button class="ghost" disabled={not game.has_begun} on.click={game.undo()}>
+      <button class="ghost" disabled={not game.can_undo} on.click={game.undo()}>
         <Icon name={icons.undo_2}/>"Undo"
       </button>
       <button class="primary" disabled={not game.can_run_year} on.click={game.run_year()}>

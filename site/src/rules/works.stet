@@ -66,6 +66,14 @@ pub fn Works.orders_for(self, wanted: Works) -> List<Order> {
   orders
 }
 
+// The order that puts back whatever `order` would change.
+pub fn Works.reverting(self, order: Order) -> Order {
+  match order {
+    :line(route, _) => :line(route, @wire(route))
+    :plant(place, _) => :plant(place, @units(place))
+  }
+}
+
 // A new wire costs its full price, whatever it replaces. Taking things down is free, and brings no
 // refund.
 pub fn Works.price_of(self, order: Order) -> Size {

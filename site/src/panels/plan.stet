@@ -1,0 +1,56 @@
+// The purchases that the player is weighing up, and what they would do.
+import icons { Icon }
+import ../format
+import ../game
+import ../rules/works { Order, Works }
+
+pub view Plan() {
+  live owned = game.company.works
+  live price = @owned.price_of_all(game.plan)
+  live is_affordable = game.company.can_afford(@price)
+
+  <section class="panel plan" aria-label="Preview">
+    <h2>"Preview"</h2>
+    <ul class="orders">
+      for order in game.plan key describe(@owned, order) {
+        title = describe(@owned, order)
+        <li>
+          <span>{title}</span>
+          <b>{format.money(@owned.price_of(order))}</b>
+          <button
+            class="ghost icon small"
+            aria-label="Leave out: {title}"
+            on.click={game.propose(@owned.reverting(order))}
+          >
+            <Icon name={icons.x}/>
+          </button>
+        </li>
+      }
+    </ul>
+    <footer>
+      <button on.click={game.discard()}>"Discard"</button>
+      <button class="primary" disabled={not @is_affordable} on.click={game.build()}>
+        if @price == 0 {
+          "Go ahead"
+        } else if @is_affordable {
+          "Build for {format.money(@price)}"
+        } else {
+          "You need {format.money(max(1000, @price - game.company.cash))} more"
+        }
+      </button>
+    </footer>
+  </section>
+}
+
+fn describe(owned: Works, order: Order) -> Text {
+  match order {
+    :line(route, some(wire)) => "{wire.title}, {route.title()}"
+    :line(route, none) => "Take down {route.title()}"
+    :plant(place, units) => {
+      plant = place.plant else panic("only a place with a plant is offered units")
+      change = units - owned.units(place)
+      count = change.abs().with_noun(plant.unit, "{plant.unit}s")
+      "{if change > 0 { "Add" } else { "Scrap" }} {count}, {place.title}"
+    }
+  }
+}

@@ -1,0 +1,80 @@
+import test_tabs { css, open_tab }
+import ../player { open_after, spot, standing, years }
+
+with test_tabs
+
+test "a planned line costs nothing until it's built" {
+  tab = open_tab("/")
+  tab.click(spot("Alderby – Millbeck"))
+  expect tab.texts(css(".wires .price")) == ["$1.8M", "$6.8M", "$16.2M"]
+  expect tab.texts(css(".wires small")) == ["8 MW · 16.2 Ω", "24 MW · 5.4 Ω", "70 MW · 1.4 Ω"]
+  expect tab.count(css(".power-line.planned")) == 1
+  expect standing(tab) == ["1 of 30", "$8.0M", "$309k", "2,400"]
+  expect tab.is_disabled("Run the year")
+
+  // Millbeck takes 18,122 units, which each bring in $70 and cost $4. Upkeep rises by $72,000.
+  tab.click("Build for $1.8M")
+  expect standing(tab) == ["1 of 30", "$6.2M", "$1.4M", "5,400"]
+  expect tab.count(css(".power-line.planned")) == 0 and tab.is_enabled("Run the year")
+}
+
+test "a plan holds one order for each thing, however often the player changes it" {
+  tab = open_tab("/")
+  tab.click(spot("Alderby – Millbeck"))
+  tab.click("Steel masts")
+  tab.click(spot("Alderby – Millbeck"))
+  tab.click(spot("Thornby"))
+  for _ in 0..3 { tab.click("Add a diesel set") }
+  expect tab.is_disabled("Add a diesel set")
+  expect tab.texts(css(".orders span"))
+    == ["Add 3 diesel sets, Thornby", "Steel masts, Alderby – Millbeck"]
+  expect tab.texts(css(".orders b")) == ["$1.8M", "$6.8M"]
+  expect tab.is_disabled("You need $640k more")
+
+  tab.click("Leave out: Add 3 diesel sets, Thornby")
+  expect tab.is_enabled("Build for $6.8M")
+  tab.click("Discard")
+  expect tab.count(css(".plan")) == 0 and tab.count(css(".power-line")) == 1
+}
+
+test "Undo steps back through the plan before it touches the past" {
+  tab = open_after(years(1))
+  tab.click(spot("Alderby – Millbeck"))
+  tab.click("Steel masts")
+  tab.click("Undo")
+  expect tab.is_visible("Build for $1.8M")
+  tab.click("Undo")
+  expect tab.count(css(".plan")) == 0 and standing(tab)[0] == "2 of 30"
+}
+
+test "taking down the only line is free, and leaves just the dam's upkeep" {
+  tab = open_tab("/")
+  tab.click(spot("Heron Dam – Alderby"))
+  tab.click("Take it down")
+  tab.click("Go ahead")
+  expect standing(tab) == ["1 of 30", "$8.0M", "−$600k", "0"]
+}
+
+test "a distant place offers its routes once it's selected" {
+  tab = open_tab("/")
+  expect tab.count(spot("Saltmouth – Gull Point")) == 0
+  tab.click(spot("Gull Point"))
+  expect tab.count(spot("Saltmouth – Gull Point")) == 1
+}
+
+test "two tabs share one company, and can't spend the same money twice" {
+  (one, other) = (open_tab("/"), open_tab("/"))
+  one.click(spot("Sunny Bank"))
+  other.click(spot("Gull Point"))
+  one.click("Add a solar field")
+  other.click("Add a gas turbine")
+  one.click("Build for $8.0M")
+  expect other.count(css(".plan")) == 0
+  expect standing(other)[1] == "$0"
+}
+
+test "nothing can be planned once the years are over" {
+  tab = open_after(years(30))
+  tab.click(spot("Heron Dam"))
+  expect tab.count(css(".plus, .units")) == 0
+}
