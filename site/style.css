@@ -52,7 +52,7 @@
   background: var(--card);
 }
 .panel > header { display: flex; align-items: center; justify-content: space-between; gap: 0.5rem; }
-.panel h2 { margin: 0; font-size: 1.15rem; }
+.panel h2 { margin: 0; font: 700 1.25rem var(--font-heading); }
 .panel p { margin: 0; }
 .panel ul { display: grid; gap: 0.4rem; margin: 0; padding: 0; list-style: none; }
 .panel li { margin: 0; }

@@ -10,7 +10,7 @@ view Page() {
     <ValleyMap/>
     <aside tabindex="-1">
       if game.selection is some(subject) { <Inspector subject={subject}/> }
-      if game.preview is not none { <Plan/> }
+      if game.preview is some(preview) { <Plan preview={preview}/> }
     </aside>
   </main>
 }

@@ -13,8 +13,11 @@ pub fn money(dollars: Int) -> Text {
   if thousands < 1000 { "{sign}${thousands}k" } else { "{sign}${tenths(dollars.abs(), 100_000)}M" }
 }
 
-pub fn money_change(dollars: Int) -> Text {
-  if dollars >= 500 { "+{money(dollars)}" } else { money(dollars) }
+pub fn count(number: Int) -> Text { number.with_commas() }
+
+pub fn list(names: [Text]) -> Text {
+  if names.size < 2 { return names.join("") }
+  "{names[..names.size - 1].join(", ")} and {names[names.size - 1]}"
 }
 
 fn tenths(amount: Int, tenth: Int) -> Text {
@@ -24,4 +27,4 @@ fn tenths(amount: Int, tenth: Int) -> Text {
 
 expect [0, 49_999, 50_000, -7_999_998].map(power) == ["0.0", "0.0", "0.1", "8.0"]
 expect [-499, 308_799, 999_500, -12_340_000].map(money) == ["$0", "$309k", "$1.0M", "−$12.3M"]
-expect [70, 600, -600].map(money_change) == ["$0", "+$1k", "−$1k"]
+expect list(["a"]) == "a" and list(["a", "b", "c"]) == "a, b and c"

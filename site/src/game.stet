@@ -30,6 +30,7 @@ pub live shown = @preview else @outlook
 pub live works = @shown.works
 pub live report = @shown.now()
 pub live flow = @report.flows.during(@period)
+pub live flow_without_plan = @outlook.now().flows.during(@period)
 
 pub fn select(subject: Subject?) { @selection = subject }
 pub fn show_period(chosen: Period) { @period = chosen }

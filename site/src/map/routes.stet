@@ -1,5 +1,4 @@
 // The company's lines on the map, and the routes where it could string more.
-import ../format
 import ../game
 import ../rules/catalog { Wire }
 import ../rules/readings
@@ -93,6 +92,6 @@ view LineTag(route: Route) {
     to={position(route.to)}
     watts={@watts}
     load={readings.load(game.flow, route)}
-    text={format.power(@watts)}
+    was={game.company.works.wire(route).map(_ => readings.carried(game.flow_without_plan, route))}
   />
 }

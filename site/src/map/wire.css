@@ -33,3 +33,4 @@
 .tag text { font-size: 15px; font-weight: 600; text-anchor: middle; }
 .tag.full { fill: var(--ink); }
 .tag.full rect { fill: var(--full); fill-opacity: 1; }
+.tag .was { fill: var(--planned); font-size: 14px; stroke: var(--ink); stroke-width: 4; stroke-linejoin: round; paint-order: stroke; }

@@ -1,4 +1,5 @@
 // A line of towers between two points, with a wire that sags as it nears its limit.
+import ../format
 import ../rules/catalog { Wire }
 import ./layout { Point }
 
@@ -90,9 +91,11 @@ pub fn tag_position(from: Point, to: Point) -> Point {
   from.toward(to, 0.5).moved(32.0 * slope, -56.0 + 18.0 * slope.abs())
 }
 
-// A label with an arrow that points the way that the power goes.
-pub view FlowTag(from: Point, to: Point, watts: Int, load: F64, text: Str) {
-  live width = 30.0 + 7.6 * F64(text.char_count())
+// A label with an arrow that points the way that the power goes. `was` is its flow without the
+// plan.
+pub view FlowTag(from: Point, to: Point, watts: Int, load: F64, was: Int? = none) {
+  live text = format.power(watts)
+  live width = 30.0 + 7.6 * F64(@text.char_count())
   live heading =
     (to.y - from.y).atan2(to.x - from.x).to_degrees() + (if watts < 0 { 180.0 } else { 0.0 })
 
@@ -105,6 +108,19 @@ pub view FlowTag(from: Point, to: Point, watts: Int, load: F64, text: Str) {
         transform="translate({13.0 - @width / 2.0} 0) rotate({@heading.to_fixed(0)})"
       />
     }
-    <text x="7" y="5">{text}</text>
+    <text x="7" y="5">{@text}</text>
+    if was is some(before) and change_from(before, watts) is some(change) {
+      <text class="was" y="-15">{change}</text>
+    }
   </g>
 }
+
+fn change_from(before: Int, after: Int) -> Text? {
+  (earlier, later) = (format.power(before), format.power(after))
+  has_turned = (before < 0) != (after < 0) and earlier != "0.0" and later != "0.0"
+  if has_turned { return "was −{earlier}" }
+  if earlier == later { none } else { "was {earlier}" }
+}
+
+expect change_from(2_000_000, -2_000_000) == "was −2.0"
+expect change_from(-3, 2) is none

@@ -1,10 +1,13 @@
 // The purchases that the player is weighing up, and what they would do.
 import icons { Icon }
+import ../advice
 import ../format
 import ../game
+import ../rules/outlook { Outlook }
 import ../rules/works { Order, Works }
+import ./notes { Notes }
 
-pub view Plan() {
+pub view Plan(preview: Outlook) {
   live owned = game.company.works
   live price = @owned.price_of_all(game.plan)
   live is_affordable = game.company.can_afford(@price)
@@ -27,6 +30,7 @@ pub view Plan() {
         </li>
       }
     </ul>
+    <Effects before={game.outlook} after={preview}/>
     <footer>
       <button on.click={game.discard()}>"Discard"</button>
       <button class="primary" disabled={not @is_affordable} on.click={game.build()}>
@@ -53,4 +57,46 @@ fn describe(owned: Works, order: Order) -> Text {
       "{if change > 0 { "Add" } else { "Scrap" }} {count}, {place.title}"
     }
   }
+}
+
+view Effects(before: Outlook, after: Outlook) {
+  <div class="effects">
+    <h3>"This year"</h3>
+    <Change
+      label="Profit"
+      before={before.now().profit()}
+      after={after.now().profit()}
+      write={format.money}
+    />
+    <Change
+      label="People with light"
+      before={before.now().lit()}
+      after={after.now().lit()}
+      write={format.count}
+    />
+    <h3>"After year 30, if you build nothing else"</h3>
+    <Change
+      label="In the bank"
+      before={before.ending().cash}
+      after={after.ending().cash}
+      write={format.money}
+    />
+    <Change
+      label="People with light"
+      before={before.ending().lit}
+      after={after.ending().lit}
+      write={format.count}
+    />
+  </div>
+  <Notes notes={advice.about_plan(before, after)}/>
+}
+
+view Change(label: Str, before: Int, after: Int, write: fn(Int) -> Text) {
+  <p class="change">
+    <span>{label}</span>
+    <span class="figures">
+      "{write(before)} → "
+      <b class.gain={after > before} class.loss={after < before}>{write(after)}</b>
+    </span>
+  </p>
 }

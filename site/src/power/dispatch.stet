@@ -9,7 +9,7 @@ import ./simplex { Choice, Constraint }
 const worth_of_light = 100_000.0
 
 // Each town's demand is cut into slices, and its earlier ones are worth a shade more. That shares a
-// shortage out, where it would otherwise leave one town wholly dark.
+// shortage out, as long as no less gets through for it.
 const slices = 4
 const slice_preference = 0.001
 

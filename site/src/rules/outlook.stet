@@ -52,3 +52,14 @@ pub fn overloads(before: Outlook, after: Outlook) -> List<Overload> {
 
   found.sorted_by(overload => overload.year)
 }
+
+// The year from whose end the company is always at least as rich with the plan as without it.
+pub fn payback_year(before: Outlook, after: Outlook) -> Int? {
+  var year: Int? = none
+  for i in reverse before.now().year - 1..calendar.last_year {
+    if after.records[i].cash < before.records[i].cash { break }
+    year = after.records[i].year
+  }
+
+  year
+}
