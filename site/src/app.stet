@@ -2,6 +2,7 @@ import ./map/map { ValleyMap }
 import ./game
 import ./panels/inspector { Inspector }
 import ./panels/plan { Plan }
+import ./panels/timeline { Timeline }
 import ./panels/top_bar { TopBar }
 
 view Page() {
@@ -12,5 +13,6 @@ view Page() {
       if game.selection is some(subject) { <Inspector subject={subject}/> }
       if game.preview is some(preview) { <Plan preview={preview}/> }
     </aside>
+    <Timeline/>
   </main>
 }

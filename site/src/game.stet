@@ -1,7 +1,7 @@
 // The page's state. Only the player's moves are saved, and the company is worked out from them.
 import json { Json }
 import storage
-import ./rules/calendar { Period }
+import ./rules/calendar { Period, Year }
 import ./rules/company { Company, Move }
 import ./rules/outlook { Outlook }
 import ./rules/valley { Place, Route }
@@ -13,7 +13,7 @@ pub data Saved { moves: List<Move> = [] }
 
 pub Saved is Json
 
-live saved = storage.slot("game", Saved {}, on.outside_change: discard())
+live saved = storage.slot("game", Saved {}, on.outside_change: catch_up())
 
 pub live company = Company.after(@saved.value.moves)
 pub live outlook = Outlook(@company)
@@ -26,14 +26,18 @@ pub live preview = if @plan.is_empty() { none } else { some(Outlook(@company.sup
 // These are what the map shows, which includes the plan.
 pub var selection: Subject? = none
 pub var period = Period.evening
+var year_ahead: Year = 1
+live year = max(@year_ahead, @company.year())
 pub live shown = @preview else @outlook
 pub live works = @shown.works
-pub live report = @shown.now()
+pub live report = @shown.in_year(@year)
 pub live flow = @report.flows.during(@period)
-pub live flow_without_plan = @outlook.now().flows.during(@period)
+pub live flow_without_plan = @outlook.in_year(@year).flows.during(@period)
 
 pub fn select(subject: Subject?) { @selection = subject }
 pub fn show_period(chosen: Period) { @period = chosen }
+pub fn look_at(chosen: Year) { @year_ahead = chosen }
+pub fn look_at_present() { @year_ahead = 1 }
 
 // Picking an empty route plans the cheapest line along it, so that one click gives a preview.
 pub fn pick_route(route: Route) {
@@ -59,10 +63,18 @@ pub fn run_year() {
 pub live can_undo = not @draft.is_empty() or not @saved.value.moves.is_empty()
 
 pub fn undo() {
-  if @draft.pop() is none { @saved.change(it => _ = it.moves.pop()) }
+  if @draft.pop() is not none { return }
+  @saved.change(it => _ = it.moves.pop())
+  catch_up()
 }
 
 fn record(move: Move) {
   @saved.change(it => it.moves.push(move))
+  catch_up()
+}
+
+// Once the company has changed, a plan or a forecast that was made for the old one is dropped.
+fn catch_up() {
   discard()
+  look_at_present()
 }

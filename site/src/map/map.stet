@@ -28,5 +28,24 @@ pub view ValleyMap() {
         </button>
       }
     </div>
+    <Banners/>
   </section>
+}
+
+// These say so whenever the map shows something other than an ordinary year as it stands.
+view Banners() {
+  <div class="banners">
+    if game.preview is not none {
+      <p class="banner previewing"><span>"Preview: not built yet"</span></p>
+    }
+    if calendar.event_in(game.report.year) is some(happening) {
+      <p class="banner"><span>{happening.title}</span></p>
+    }
+    if game.report.year > game.company.year() {
+      <p class="banner">
+        <span>"Looking at year {game.report.year}"</span>
+        <button class="link" on.click={game.look_at_present()}>"Back to now"</button>
+      </p>
+    }
+  </div>
 }

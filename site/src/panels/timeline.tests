@@ -1,0 +1,49 @@
+import test_tabs { BrowserTab, css, open_tab }
+import ../player { open_after, spot, standing, years }
+
+with test_tabs
+
+fn bar_height(tab: BrowserTab, year: Int, kind: Str) -> F64 {
+  style = tab.attribute(css("[data-year='{year}'] .{kind}"), "style") else panic("no bar")
+  style.replace("height:", "").replace("%", "").replace(";", "").trim().to_float()
+    else panic("no height")
+}
+
+test "the bars show sales against the whole valley's demand, with and without the plan" {
+  tab = open_tab("/")
+  tab.click(spot("Alderby – Millbeck"))
+
+  // Each person takes 6.04075 units, and each of the eight towns' totals is rounded down.
+  expect tab.texts(css(".readout")) == ["Year 1: 32,619 of 196,925 units, $1.4M profit"]
+  wanted = bar_height(tab, 1, "wanted")
+  expect (bar_height(tab, 1, "forecast") - wanted * 2400.0 / 32600.0).abs() < 0.1
+  expect (bar_height(tab, 1, "gained") - wanted * 5400.0 / 32600.0).abs() < 0.1
+}
+
+test "looking ahead changes the map, but not the company" {
+  tab = open_after(years(2))
+  expect tab.count(css(".bars .sold")) == 2
+  tab.type("Look ahead to year", "20")
+  expect tab.texts(css(".network .tag.full")) == ["8.0"]
+  expect standing(tab)[0] == "3 of 30"
+  tab.click("Back to now")
+  expect tab.texts(css(".network .tag")) == ["2.8"]
+}
+
+test "a plan is compared with the same year without it" {
+  tab = open_tab("/")
+  tab.type("Look ahead to year", "20")
+  tab.click(spot("Heron Dam – Alderby"))
+  tab.click("Steel masts")
+  expect tab.texts(css(".network .tag text")) == ["8.4", "was 8.0"]
+}
+
+test "running a year brings the map back to the present" {
+  tab = open_tab("/")
+  tab.type("Look ahead to year", "7")
+  expect tab.texts(css(".banner span")) == ["Drought", "Looking at year 7"]
+  tab.click("Run the year")
+  expect tab.count(css(".banner")) == 0 and tab.value("Look ahead to year") == "2"
+  tab.click("Undo")
+  expect tab.value("Look ahead to year") == "1"
+}
