@@ -1,6 +1,7 @@
 // Puts what matters about the network into sentences.
 import ./format
 import ./power/flow { Flow }
+import ./rules/calendar { Period, Year }
 import ./rules/outlook { Outlook, Overload }
 import ./rules/readings
 import ./rules/valley { Place, Route }
@@ -55,12 +56,7 @@ fn dimming(before: Outlook, after: Outlook) -> List<Note> {
   dimmed = after.now().accounts
     .filter(account => account.lit < (before.now().account(account.town)?.lit else 0))
   if dimmed.is_empty() { return [] }
-  [
-    Note {
-      tone: :bad,
-      text: "It takes light from {format.list(dimmed.map(account => Text(account.town.title)))}.",
-    },
-  ]
+  [Note { tone: :bad, text: "It takes light from {titles(dimmed.map(account => account.town))}." }]
 }
 
 fn reliefs(before: Outlook, after: Outlook) -> List<Note> {
@@ -83,3 +79,81 @@ fn payback(before: Outlook, after: Outlook) -> Note {
     else return Note { tone: :warning, text: "By itself, it leaves you poorer at the end." }
   Note { tone: :good, text: "It pays for itself in year {year}." }
 }
+
+// What an engineer would say about one time of day in one year, with the most urgent first.
+pub fn about_network(ahead: Outlook, year: Year, period: Period) -> List<Note> {
+  flow = ahead.in_year(year).flows.during(period)
+  first_step(ahead)
+    + shortage(ahead, flow)
+    + stranding(flow)
+    + almanac(year)
+    + next_trouble(ahead, year)
+}
+
+fn first_step(ahead: Outlook) -> List<Note> {
+  if valley.towns.count(town => ahead.works.reaches(town)) > 1 { return [] }
+  [
+    Note {
+      tone: :plain,
+      text: "The valley is waiting for light. Press a + on the map to try a line to another town. You’ll see what it does before you pay.",
+    },
+  ]
+}
+
+fn shortage(ahead: Outlook, flow: Flow) -> List<Note> {
+  short = valley.towns.filter(town => ahead.works.reaches(town) and readings.is_short(flow, town))
+  if short.is_empty() { return [] }
+
+  missing = short.sum(town => readings.demand(flow, town) - readings.delivered(flow, town))
+  is_flat_out = Place.all.all(place => readings.stranded(flow, place) == 0)
+  remedy = if is_flat_out {
+    " The generators are flat out, so select a site and add one."
+  } else {
+    ""
+  }
+
+  [
+    Note {
+      tone: :bad,
+      text: "You’re {format.megawatts(missing)} short in {titles(short)}.{remedy}",
+    },
+  ]
+}
+
+fn stranding(flow: Flow) -> List<Note> {
+  held = Place.all.filter(place => readings.stranded(flow, place) > 0)
+  if held.is_empty() { return [] }
+
+  unused = format.megawatts(held.sum(place => readings.stranded(flow, place)))
+  [
+    Note {
+      tone: :bad,
+      text: "With {full_lines(flow)} full, {unused} is stranded at {titles(held)}. Select a red line to strengthen it.",
+    },
+  ]
+}
+
+// An event is announced two years ahead.
+fn almanac(this_year: Year) -> List<Note> {
+  var notes = List<Note>()
+  for year in this_year..=min(this_year + 2, calendar.last_year) {
+    event = calendar.event_in(year) else continue
+    notes.push(Note { tone: :warning, text: "{event.title} in year {year}. {event.detail}" })
+  }
+
+  notes
+}
+
+fn next_trouble(ahead: Outlook, this_year: Year) -> List<Note> {
+  lines = Route.all.filter_map(
+    route => ahead.year_full(route).map(year => (year, "{route.title()} will be full"))
+  )
+  towns = valley.towns.filter_map(
+    town => ahead.year_short(town).map(year => (year, "{town.title} will go short"))
+  )
+  (year, trouble) =
+    (towns + lines).filter(each => each.0 > this_year).min_by(each => each.0) else return []
+  [Note { tone: :warning, text: "As things stand, {trouble} in year {year}." }]
+}
+
+fn titles(places: [Place]) -> Text { format.list(places.map(place => Text(place.title))) }

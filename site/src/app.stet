@@ -1,6 +1,7 @@
 import ./map/map { ValleyMap }
 import ./game
 import ./panels/inspector { Inspector }
+import ./panels/notes { EngineersNotes }
 import ./panels/plan { Plan }
 import ./panels/timeline { Timeline }
 import ./panels/top_bar { TopBar }
@@ -11,7 +12,11 @@ view Page() {
     <ValleyMap/>
     <aside tabindex="-1">
       if game.selection is some(subject) { <Inspector subject={subject}/> }
-      if game.preview is some(preview) { <Plan preview={preview}/> }
+      if game.preview is some(preview) {
+        <Plan preview={preview}/>
+      } else if not game.company.is_finished() {
+        <EngineersNotes/>
+      }
     </aside>
     <Timeline/>
   </main>

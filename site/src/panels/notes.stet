@@ -1,5 +1,6 @@
 import icons { Icon }
 import ../advice { Note }
+import ../game
 
 pub view Notes(notes: List<Note>) {
   <ul class="notes">
@@ -15,4 +16,17 @@ pub view Notes(notes: List<Note>) {
       </li>
     }
   </ul>
+}
+
+pub view EngineersNotes() {
+  live notes = advice.about_network(game.outlook, game.report.year, game.period)
+
+  <section class="panel engineer" aria-label="Engineer’s notes">
+    <h2>"Engineer’s notes"</h2>
+    if @notes.is_empty() {
+      <p class="muted">"All’s well along the wires."</p>
+    } else {
+      <Notes notes={@notes}/>
+    }
+  </section>
 }
