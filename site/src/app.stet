@@ -1,5 +1,7 @@
-import ./map/map { ValleyMap }
+import widgets/dialog
 import ./game
+import ./map/map { ValleyMap }
+import ./panels/charter { Charter }
 import ./panels/inspector { Inspector }
 import ./panels/notes { EngineersNotes }
 import ./panels/plan { Plan }
@@ -14,10 +16,12 @@ view Page() {
       if game.selection is some(subject) { <Inspector subject={subject}/> }
       if game.preview is some(preview) {
         <Plan preview={preview}/>
-      } else if not game.company.is_finished() {
-        <EngineersNotes/>
+      } else {
+        if not game.company.is_finished() { <EngineersNotes/> }
+        <Charter/>
       }
     </aside>
     <Timeline/>
+    <dialog.ConfirmDialog/>
   </main>
 }

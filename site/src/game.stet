@@ -68,6 +68,12 @@ pub fn undo() {
   catch_up()
 }
 
+pub fn start_over() {
+  @saved.set(Saved {})
+  @selection = none
+  catch_up()
+}
+
 fn record(move: Move) {
   @saved.change(it => it.moves.push(move))
   catch_up()

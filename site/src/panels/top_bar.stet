@@ -1,8 +1,22 @@
 // The company at a glance, and the buttons that move time.
 import icons { Icon }
+import widgets/dialog
 import ../format
 import ../game
 import ../rules/calendar { last_year }
+
+action ask_to_start_over() {
+  skip if running
+
+  is_sure = await dialog.confirm(
+    "Start a new game?",
+    detail: "This company will be gone for good.",
+    accept: "Start over",
+    decline: "Keep playing",
+    is_destructive: true,
+  )
+  if is_sure { game.start_over() }
+}
 
 pub view TopBar() {
   live profit = game.outlook.now().profit()
@@ -19,6 +33,7 @@ pub view TopBar() {
       <div><dt>"People with light"</dt><dd>{game.outlook.now().lit().with_commas()}</dd></div>
     </dl>
     <div class="controls">
+      <button class="ghost" on.click={ask_to_start_over()}>"New game"</button>
       <button class="ghost" disabled={not game.can_undo} on.click={game.undo()}>
         <Icon name={icons.undo_2}/>"Undo"
       </button>

@@ -1,0 +1,77 @@
+import test_tabs { css }
+import ../player { open_after, standing, timber, years }
+import ../rules/company { Move }
+import ../rules/valley { Route }
+import ../rules/works { Order }
+
+with test_tabs
+
+fn steel(route: Route) -> Order { :line(route, some(:steel)) }
+
+fn winning_orders(year: Int) -> List<Order> {
+  match year {
+    1 => [
+      timber(:alderby_kingsmead), timber(:heron_fold), timber(:fold_millbeck),
+      timber(:millbeck_crossways), timber(:crossways_saltmouth),
+    ]
+    4 => [:plant(:heron_dam, 2), timber(:heron_thornby)]
+    5 => [timber(:millbeck_kingsmead), timber(:thornby_kingsmead)]
+    7 => [timber(:gale_slatewell), :plant(:gale_moor, 1), timber(:slatewell_crossways)]
+    8 => [
+      :line(:millbeck_kingsmead, none), steel(:saltmouth_gull), :plant(:gull_point, 1),
+      timber(:kingsmead_barley),
+    ]
+    11 => [
+      steel(:heron_alderby), timber(:millbeck_kingsmead), :plant(:gull_point, 2),
+      timber(:slatewell_blackseam), timber(:blackseam_gull), timber(:alderby_millbeck),
+      timber(:thornby_sunny), :plant(:sunny_bank, 1),
+    ]
+    14 => [
+      steel(:slatewell_falls), :plant(:far_falls, 1), timber(:falls_blackseam),
+      timber(:crossways_blackseam),
+    ]
+    18 => [
+      :plant(:heron_dam, 3), steel(:crossways_saltmouth), :plant(:sunny_bank, 2),
+      steel(:kingsmead_sunny), timber(:alderby_thornby), timber(:kingsmead_crossways),
+    ]
+    24 => [
+      :line(:alderby_kingsmead, none), :line(:saltmouth_gull, some(:pylons)),
+      :plant(:gull_point, 3), steel(:blackseam_gull), :line(:falls_blackseam, none),
+      steel(:crossways_blackseam), steel(:kingsmead_crossways), timber(:fold_alderby),
+      :plant(:blackseam, 2), timber(:millbeck_slatewell), timber(:barley_saltmouth),
+    ]
+    25 => valley.towns.map(town => Order.plant(town, 3))
+    else => []
+  }
+}
+
+test "all three goals can be met" {
+  var moves = List<Move>()
+  for year in 1..=30 { moves.extend([:build(winning_orders(year)), :run_year]) }
+
+  tab = open_after(moves)
+  expect tab.name_of(css(".charter .stars")) == "3 of 3 stars"
+  expect Goal.towns.target == valley.towns.size
+}
+
+test "a company that builds nothing meets no goal, and can play again" {
+  tab = open_after(years(29))
+  tab.click("Run the year")
+  expect tab.name_of(css(".charter .stars")) == "0 of 3 stars"
+  expect tab.is_disabled("Run the year")
+
+  // The line's 8 MW lights 5,063 people, at 1,580 W each.
+  expect tab.texts(css(".tally"))[..2] == ["0 of 8", "5,063 of 100,000"]
+  tab.click("Play again")
+  expect tab.texts(css(".tally")) == ["1 of 8", "2,400 of 100,000", "$8.0M of $300.0M"]
+}
+
+test "starting over in the middle asks first" {
+  tab = open_after(years(4))
+  tab.click("New game")
+  tab.click("Keep playing")
+  expect standing(tab)[0] == "5 of 30"
+  tab.click("New game")
+  tab.click("Start over")
+  expect standing(tab)[0] == "1 of 30"
+}
