@@ -1,6 +1,7 @@
 import widgets/dialog
 import ./game
 import ./map/map { ValleyMap }
+import ./panels/books { Books }
 import ./panels/charter { Charter }
 import ./panels/inspector { Inspector }
 import ./panels/notes { EngineersNotes }
@@ -22,6 +23,7 @@ view Page() {
       }
     </aside>
     <Timeline/>
+    <Books/>
     <dialog.ConfirmDialog/>
   </main>
 }

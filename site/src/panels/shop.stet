@@ -23,7 +23,7 @@ pub view WireChoices(route: Route) {
           <TowerIcon wire={kind}/>if price == 0 { "Built" } else { "{format.money(price)}" }
         </span>
         <span>{kind.title}</span>
-        <small>"{kind.megawatts} MW · {(kind.ohms_per_km * F64(route.km)).to_fixed(1)} Ω"</small>
+        <small>"{kind.megawatts} MW · {route.ohms(kind).to_fixed(1)} Ω"</small>
       </button>
     }
   </div>

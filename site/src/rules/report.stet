@@ -81,7 +81,7 @@ fn grid_for(works: Works, census: Census, year: Year, period: Period) -> Grid {
   lines = Route.all.map(route => {
     wire = works.wire(route)
     limit = (wire?.megawatts else 0) * megawatt
-    ohms = (wire?.ohms_per_km else F64.infinity()) * F64(route.km)
+    ohms = wire.map(kind => route.ohms(kind)) else F64.infinity()
     Line { from: Int(route.from), to: Int(route.to), limit, ohms }
   })
 

@@ -1,5 +1,5 @@
 // The places in the valley, and the routes between them that a line may take.
-import ./catalog { Plant }
+import ./catalog { Plant, Wire }
 
 // A town starts with `people`, and gains `growth` percent in a year when it's fully lit.
 pub table Place | title: Str   | plant: Plant? | people: Size | growth: Size {
@@ -60,6 +60,7 @@ pub table Route       | from: Place | to: Place   | km: Size {
 }
 
 pub fn Route.title(self) -> Text { "{@from.title} – {@to.title}" }
+pub fn Route.ohms(self, wire: Wire) -> F64 { F64(@km) * wire.ohms_per_km }
 pub fn Route.touches(self, place: Place) -> Bool { @from == place or @to == place }
 
 pub fn Route.far_end(self, place: Place) -> Place {

@@ -1,0 +1,39 @@
+import test_tabs { BrowserTab, css }
+import ../player { open_after, timber }
+
+with test_tabs
+
+// The towns want 9.4 MW in the evening. The line brings 8 MW, and a diesel set makes the rest.
+fn open_with_diesel() -> BrowserTab {
+  open_after([:build([timber(:alderby_kingsmead), :plant(:kingsmead, 1)])])
+}
+
+fn cells(tab: BrowserTab) -> List<Text> { tab.texts(css(".books tbody td")) }
+
+test "the bills and the costs add up to the profit" {
+  // Diesel makes 1.4 × 5 × 365 = 2,555 units at $90, and the dam the other 54,228 at $4.
+  tab = open_with_diesel()
+  expect tab.texts(css(".sums"))
+    == ["$4.0M sales − $447k running costs − $728k upkeep = $2.8M profit"]
+  expect cells(tab)[..6] == ["High Fold", "1,000", "0", "6,040", "0", "$0"]
+  expect cells(tab)[6..12] == ["Alderby", "2,400", "2,400", "14,497", "14,497", "$1,014,790"]
+}
+
+test "diesel runs only while the line from the dam is full" {
+  tab = open_with_diesel()
+  tab.click("Generators")
+  expect cells(tab)[..5] == ["Heron Dam hydro", "$4", "12.0 MW", "8.0 MW", "4.0 MW"]
+  expect cells(tab)[5..] == ["Kingsmead diesel", "$90", "2.0 MW", "1.4 MW", "0.0 MW"]
+  tab.click("Night")
+  expect cells(tab)[..5] == ["Heron Dam hydro", "$4", "12.0 MW", "4.2 MW", "0.0 MW"]
+  expect cells(tab)[5..] == ["Kingsmead diesel", "$90", "2.0 MW", "0.0 MW", "0.0 MW"]
+}
+
+test "lines are listed with the fullest first" {
+  tab = open_after([:build([timber(:alderby_kingsmead), :line(:heron_alderby, some(:steel))])])
+  tab.click("Lines")
+
+  // Kingsmead passes 8 MW in year 3, when it has 7,717 people at 1,040 W.
+  expect cells(tab)[..6] == ["Alderby – Kingsmead", "Timber poles", "12.6 Ω", "7.0 MW", "88%", "3"]
+  expect cells(tab)[6..] == ["Heron Dam – Alderby", "Steel masts", "3.6 Ω", "9.4 MW", "39%", ""]
+}
