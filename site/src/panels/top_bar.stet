@@ -4,6 +4,7 @@ import widgets/dialog
 import ../format
 import ../game
 import ../rules/calendar { last_year }
+import ./help { Help }
 
 action ask_to_start_over() {
   skip if running
@@ -19,6 +20,7 @@ action ask_to_start_over() {
 }
 
 pub view TopBar() {
+  var shows_help = false
   live profit = game.outlook.now().profit()
 
   <header>
@@ -33,6 +35,7 @@ pub view TopBar() {
       <div><dt>"People with light"</dt><dd>{game.outlook.now().lit().with_commas()}</dd></div>
     </dl>
     <div class="controls">
+      <button class="ghost" on.click={@shows_help = true}>"How it works"</button>
       <button class="ghost" on.click={ask_to_start_over()}>"New game"</button>
       <button class="ghost" disabled={not game.can_undo} on.click={game.undo()}>
         <Icon name={icons.undo_2}/>"Undo"
@@ -42,4 +45,5 @@ pub view TopBar() {
       </button>
     </div>
   </header>
+  if @shows_help { <Help on.close={@shows_help = false}/> }
 }

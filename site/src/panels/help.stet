@@ -1,0 +1,36 @@
+// How to play.
+import widgets/dialog
+import ../rules/billing { tariff }
+import ../rules/works { upkeep_percent }
+import ./lesson { Lesson }
+
+pub view Help(on.close) {
+  <dialog.Dialog class="help" aria-label="How it works" on.close={on.close()}>
+    <div class="stack">
+      <h2>"Power takes every path"</h2>
+      <p>
+        "You can’t tell electricity where to go. It divides among all your lines, and the path with the least resistance gets the most."
+      </p>
+      <Lesson/>
+      <ul>
+        <li>
+          <b>"Build."</b>
+          " Press a + to plan a line, or select a place to add generators. The preview is free."
+        </li>
+        <li>
+          <b>"Earn."</b>
+          " Towns pay ${tariff} for each unit (MWh) they get. Upkeep is {upkeep_percent}% a year of what things cost."
+        </li>
+        <li>
+          <b>"Grow."</b>
+          " Towns grow when they have light in the evening, which is when they use the most."
+        </li>
+        <li>
+          <b>"Watch the wires."</b>
+          " Their tags are in megawatts. They sag as they fill, and turn red when full."
+        </li>
+      </ul>
+      <button class="primary" on.click={on.close()}>"Back to the valley"</button>
+    </div>
+  </dialog.Dialog>
+}

@@ -1,0 +1,16 @@
+import test_tabs { css, open_tab }
+
+with test_tabs
+
+test "the lesson's pylons cut the town's supply, as its words say" {
+  tab = open_tab("/")
+  tab.click("How it works")
+  expect tab.texts(css(".lesson .tag")) == ["20.0", "0.0"]
+
+  // The way over the hill has 10 ohms, and the direct way 12, so that carries 10/12 of 8 MW.
+  tab.click("Add great pylons from the dam to the hill")
+  expect tab.texts(css(".lesson .tag")) == ["6.7", "8.0", "8.0"]
+  expect tab.is_visible("The town gets 14.7 of its 20.0 MW.")
+  tab.click("Back to the valley")
+  expect tab.count(css(".lesson")) == 0
+}
