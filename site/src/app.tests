@@ -1,5 +1,5 @@
-import test_tabs { css, open_tab }
-import ./player { open_after, standing, years }
+import test_tabs { css, open_blank_tab, open_tab }
+import ./player { open_after, spot, standing, years }
 
 with test_tabs
 
@@ -30,4 +30,26 @@ test "the game outlasts a reload, and a save that can't be read starts a new one
   tab.store(:local, "game", "[nonsense")
   tab.reload()
   expect standing(tab)[0] == "1 of 30"
+}
+
+test "the page fits a phone, where a finger can plan a line" {
+  set_time_limit(120s)
+  tab = open_blank_tab()
+  tab.resize(390, 800)
+  tab.add_touch_screen()
+  tab.visit("/")
+  tab.tap(spot("Alderby – Millbeck"))
+  expect tab.is_visible("Build for $1.8M")
+  expect not tab.overflows_horizontally(css("html"))
+}
+
+test "dragging the map from a route's button doesn't plan a line" {
+  set_time_limit(120s)
+  tab = open_blank_tab()
+  tab.resize(390, 800)
+  tab.visit("/")
+  before = tab.bounding_box(spot("Alderby")).x
+  tab.drag(spot("Alderby – Millbeck"), spot("Heron Dam"))
+  expect tab.bounding_box(spot("Alderby")).x < before
+  expect tab.count(css(".plan")) == 0
 }

@@ -63,7 +63,7 @@ pub view RouteButtons() {
       class="reach"
       d={ground_path(route)}
       transform="translate(0 -12)"
-      aria-hidden="true"
+      role="presentation"
       on.click={game.pick_route(route)}
     />
   }

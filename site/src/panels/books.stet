@@ -67,7 +67,7 @@ view Bills() {
   ]
   live table = data_table.table(@rows, row => row.town, @columns)
 
-  <data_table.Table table={@table} label="Bills" cards={false}>
+  <data_table.Table table={@table} label="Bills">
     view cell(row, field) {
       match field {
         "people" => "{format.count(row.people)}"
@@ -106,12 +106,7 @@ view Generators() {
   ]
   live table = data_table.table(@rows, row => row.name, @columns, default_sort: "cost")
 
-  <data_table.Table
-    table={@table}
-    label="Generators by cost"
-    empty="You have no generators."
-    cards={false}
-  >
+  <data_table.Table table={@table} label="Generators by cost" empty="You have no generators.">
     view cell(row, field) {
       match field {
         "cost" => "${row.cost}"
@@ -154,7 +149,7 @@ view Lines() {
   ]
   live table = data_table.table(@rows, row => row.route, @columns, default_sort: "-load")
 
-  <data_table.Table table={@table} label="Lines by load" empty="You have no lines." cards={false}>
+  <data_table.Table table={@table} label="Lines by load" empty="You have no lines.">
     view cell(row, field) {
       match field {
         "ohms" => "{row.ohms.to_fixed(1)} Ω"

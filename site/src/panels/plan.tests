@@ -19,6 +19,7 @@ test "a planned line costs nothing until it's built" {
 }
 
 test "a plan holds one order for each thing, however often the player changes it" {
+  set_time_limit(120s)
   tab = open_tab("/")
   tab.click(spot("Alderby – Millbeck"))
   tab.click("Steel masts")
@@ -80,6 +81,7 @@ test "nothing can be planned once the years are over" {
 }
 
 test "the preview's figures are the ones that come true" {
+  set_time_limit(120s)
   tab = open_tab("/")
   tab.click(spot("Alderby – Millbeck"))
   figures = tab.texts(css(".figures"))

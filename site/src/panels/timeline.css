@@ -26,4 +26,4 @@
 input { position: absolute; inset: 0 0 0 auto; width: calc(100% * var(--years) / 30); min-width: 0; height: 100%; margin: 0; opacity: 0; cursor: ew-resize; }
 
 @media (width < 1200px) { .event-title { display: none; } }
-@media (width < 640px) { .year:not(.shown, :nth-child(5n)) .number { visibility: hidden; } }
+@media (width < 640px) { .year:not(:nth-child(5n)) .number { visibility: hidden; } }

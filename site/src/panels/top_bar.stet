@@ -35,8 +35,12 @@ pub view TopBar() {
       <div><dt>"People with light"</dt><dd>{game.outlook.now().lit().with_commas()}</dd></div>
     </dl>
     <div class="controls">
-      <button class="ghost" on.click={@shows_help = true}>"How it works"</button>
-      <button class="ghost" on.click={ask_to_start_over()}>"New game"</button>
+      <button class="ghost" on.click={@shows_help = true} aria-label="How it works">
+        <Icon name={icons.book_open}/><span class="wide-only">"How it works"</span>
+      </button>
+      <button class="ghost" on.click={ask_to_start_over()} aria-label="New game">
+        <Icon name={icons.refresh_ccw}/><span class="wide-only">"New game"</span>
+      </button>
       <button class="ghost" disabled={not game.can_undo} on.click={game.undo()}>
         <Icon name={icons.undo_2}/>"Undo"
       </button>
