@@ -11,7 +11,11 @@ const worth_of_light = 100_000.0
 // Each town's demand is cut into slices, and its earlier ones are worth a shade more. That shares a
 // shortage out, as long as no less gets through for it.
 const slices = 4
-const slice_preference = 0.001
+const slice_preference = 0.01
+
+// Any other tie goes to the earlier junction. Otherwise a purchase that makes no difference could
+// move a shortage from one town to another.
+const junction_preference = 0.0001
 
 // Power that can be put in at a junction, with a `sign` of 1, or taken out, with -1.
 type Bid { junction: Int, sign: F64, choice: Choice }
@@ -49,11 +53,12 @@ fn cheapest_target(grid: Grid) -> Target {
 fn bids_of(grid: Grid) -> List<Bid> {
   var bids = List<Bid>()
   for junction, here in grid.junctions {
-    output = Choice { most: to_megawatts(here.capacity), gain: -F64(here.cost) }
+    handicap = junction_preference * F64(junction)
+    output = Choice { most: to_megawatts(here.capacity), gain: -F64(here.cost) - handicap }
     bids.push(Bid { junction, sign: 1.0, choice: output })
     for slice in 0..slices {
       most = to_megawatts(here.demand) / F64(slices)
-      gain = worth_of_light - slice_preference * F64(slice)
+      gain = worth_of_light - slice_preference * F64(slice) - handicap
       bids.push(Bid { junction, sign: -1.0, choice: Choice { most, gain } })
     }
   }

@@ -149,3 +149,14 @@ test "only a full line keeps a generator from a short town, or from relieving a 
     }
   }
 }
+
+test "where no line is full, the wiring doesn't decide who goes short" (
+  spots: [Spot; 5],
+  links: [Link; 10],
+) {
+  grid = grid_of(spots, links)
+  mesh = grid.lines.map(line => Line { ..line, limit: 100 * megawatt })
+  star = mesh.filter(line => line.from == 0)
+  expect dispatch(Grid { ..grid, lines: mesh }).delivered
+    == dispatch(Grid { ..grid, lines: star }).delivered
+}

@@ -1,3 +1,6 @@
+import ./catalog { Wire }
+import ./readings
+
 fn first_year(orders: [works.Order]) -> Report { Report(Works().after(orders), first_census(), 1) }
 
 fn account_of(report: Report, town: Place) -> Account {
@@ -24,4 +27,46 @@ test "towns grow by how many of their people have light" {
   expect census.get(:alderby) == 2_520
   expect census.get(:kingsmead) == 7_100
   expect census.get(:saltmouth) == 12_000
+}
+
+// Walks out from the first junction of each island, and drops the voltage along every line by Ohm's
+// law.
+fn voltages(flow: Flow) -> Map<Int, F64> {
+  var volts = Map<Int, F64>()
+  for start in 0..Place.all.size {
+    if not volts.has(start) { volts[start] = 0.0 }
+    for _ in Place.all {
+      for i, line in flow.grid.lines {
+        if line.limit == 0 { continue }
+        fall = F64(flow.carried[i]) * line.ohms
+        match (volts.get(line.from), volts.get(line.to)) {
+          (some(known), none) => volts[line.to] = known - fall
+          (none, some(known)) => volts[line.from] = known + fall
+          else => {}
+        }
+      }
+    }
+  }
+
+  volts
+}
+
+test "any network in the valley obeys Ohm's law, and strands power only when a line is full" (
+  wires: [Wire?; 31],
+  units: [works.Units; 16],
+  year: Year,
+) {
+  lines = Route.all.map(route => works.Order.line(route, wires[Int(route)]))
+  plants = Place.all.map(place => works.Order.plant(place, units[Int(place)]))
+  census: Census = Map.of(valley.towns, town => (town, town.people * (year + 9) / 10))
+  flow = Report(Works().after(lines + plants), census, year).flows.evening
+
+  volts = voltages(flow)
+  for i, line in flow.grid.lines {
+    expect ((volts[line.from] - volts[line.to]) / line.ohms - F64(flow.carried[i])).abs() < 500.0
+  }
+
+  if Place.all.any(place => readings.stranded(flow, place) > 0) {
+    expect Route.all.any(route => readings.is_full(flow, route))
+  }
 }
