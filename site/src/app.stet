@@ -1,4 +1,6 @@
 import widgets/dialog
+import widgets/shortcuts
+import ./commands
 import ./game
 import ./map/map { ValleyMap }
 import ./panels/books { Books }
@@ -10,7 +12,13 @@ import ./panels/timeline { Timeline }
 import ./panels/top_bar { TopBar }
 
 view Page() {
-  <main>
+  var listener = shortcuts.Listener()
+
+  <main
+    on.keydown={
+      if @listener.press(event, commands.all) is some(chosen) { commands.perform(chosen) }
+    }
+  >
     <TopBar/>
     <ValleyMap/>
     <aside tabindex="-1">

@@ -53,3 +53,25 @@ test "dragging the map from a route's button doesn't plan a line" {
   expect tab.bounding_box(spot("Alderby")).x < before
   expect tab.count(css(".plan")) == 0
 }
+
+test "the keys work, but don't run a year past an open plan or behind a dialog" {
+  tab = open_tab("/")
+  tab.press("r")
+  tab.press("3")
+  expect standing(tab)[0] == "2 of 30" and tab.count(css(".map.time-night")) == 1
+
+  tab.click(spot("Alderby – Millbeck"))
+  tab.press("r")
+  tab.press("escape")
+  expect tab.count(css(".inspector")) == 0 and tab.count(css(".plan")) == 1
+  tab.press("ctrl+z")
+  expect tab.count(css(".plan")) == 0
+  tab.click("How it works")
+  tab.press("r")
+  expect standing(tab)[0] == "2 of 30"
+}
+
+test "random play never breaks the page" {
+  set_time_limit(240s)
+  open_after(years(27)).run_random_steps(60)
+}

@@ -1,5 +1,7 @@
 // How to play.
 import widgets/dialog
+import widgets/shortcuts
+import ../commands
 import ../rules/billing { tariff }
 import ../rules/works { upkeep_percent }
 import ./lesson { Lesson }
@@ -30,6 +32,9 @@ pub view Help(on.close) {
           " Their tags are in megawatts. They sag as they fill, and turn red when full."
         </li>
       </ul>
+      <details class="wide-only">
+        <summary>"Keys"</summary><shortcuts.Sheet commands={commands.all}/>
+      </details>
       <button class="primary" on.click={on.close()}>"Back to the valley"</button>
     </div>
   </dialog.Dialog>
