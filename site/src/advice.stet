@@ -9,13 +9,14 @@ import ./rules/valley { Place, Route }
 pub type Tone = good | warning | bad | plain
 pub data Note { tone: Tone, key text: Text }
 
-// A change in output under this many watts isn't worth a sentence.
+// The page shows power in steps of this many watts.
 const noticeable = 100_000
 
 pub fn about_plan(before: Outlook, after: Outlook) -> List<Note> {
   var notes = outlook.overloads(before, after).map(found => overload_note(found, before.now().year))
   notes.truncate(3)
   notes
+    + unconnected(after.now().flows.day)
     + cutbacks(before, after)
     + dimming(before, after)
     + reliefs(before, after)
@@ -84,6 +85,7 @@ fn payback(before: Outlook, after: Outlook) -> Note {
 pub fn about_network(ahead: Outlook, year: Year, period: Period) -> List<Note> {
   flow = ahead.in_year(year).flows.during(period)
   first_step(ahead)
+    + unconnected(flow)
     + shortage(ahead, flow)
     + stranding(flow)
     + almanac(year)
@@ -92,12 +94,20 @@ pub fn about_network(ahead: Outlook, year: Year, period: Period) -> List<Note> {
 
 fn first_step(ahead: Outlook) -> List<Note> {
   if valley.towns.count(town => ahead.works.reaches(town)) > 1 { return [] }
-  [
-    Note {
-      tone: :plain,
-      text: "The valley is waiting for light. Press a + on the map to try a line to another town. You’ll see what it does before you pay.",
-    },
-  ]
+
+  how = "The valley is waiting for light. Press a blue + on the map to try a line to another town."
+    + " You’ll see what it does before you pay."
+  caution = "Current takes every path that you give it, so a new line can overload an old one."
+  [Note { tone: :plain, text: how }, Note { tone: :plain, text: caution }]
+}
+
+fn unconnected(flow: Flow) -> List<Note> {
+  idle = Place.all.filter(
+    place => readings.capacity(flow, place) > 0
+      and not readings.network_of(flow, place).any(other => other.is_town())
+  )
+  if idle.is_empty() { return [] }
+  [Note { tone: :plain, text: "No line leads from {titles(idle)} to a town yet." }]
 }
 
 fn shortage(ahead: Outlook, flow: Flow) -> List<Note> {
@@ -105,32 +115,22 @@ fn shortage(ahead: Outlook, flow: Flow) -> List<Note> {
   if short.is_empty() { return [] }
 
   missing = short.sum(town => readings.demand(flow, town) - readings.delivered(flow, town))
-  is_flat_out = Place.all.all(place => readings.stranded(flow, place) == 0)
-  remedy = if is_flat_out {
-    " The generators are flat out, so select a site and add one."
+  why = if Place.all.any(place => readings.stranded(flow, place) > 0) {
+    "Power goes wherever the most of it can get through."
   } else {
-    ""
+    "No spare power is connected there, so select a site and add a generator."
   }
 
-  [
-    Note {
-      tone: :bad,
-      text: "You’re {format.megawatts(missing)} short in {titles(short)}.{remedy}",
-    },
-  ]
+  [Note { tone: :bad, text: "You’re {amount(missing)} short in {titles(short)}. {why}" }]
 }
 
 fn stranding(flow: Flow) -> List<Note> {
   held = Place.all.filter(place => readings.stranded(flow, place) > 0)
   if held.is_empty() { return [] }
 
-  unused = format.megawatts(held.sum(place => readings.stranded(flow, place)))
-  [
-    Note {
-      tone: :bad,
-      text: "With {full_lines(flow)} full, {unused} is stranded at {titles(held)}. Select a red line to strengthen it.",
-    },
-  ]
+  unused = amount(held.sum(place => readings.stranded(flow, place)))
+  problem = "With {full_lines(flow)} full, {unused} is stranded at {titles(held)}."
+  [Note { tone: :bad, text: "{problem} Select a red line to strengthen it." }]
 }
 
 // An event is announced two years ahead.
@@ -157,3 +157,9 @@ fn next_trouble(ahead: Outlook, this_year: Year) -> List<Note> {
 }
 
 fn titles(places: [Place]) -> Text { format.list(places.map(place => Text(place.title))) }
+
+fn amount(watts: Int) -> Text {
+  if watts < noticeable { "{watts.ceil_div(1000)} kW" } else { format.megawatts(watts) }
+}
+
+expect [1, 26_000, 1_400_000].map(amount) == ["1 kW", "26 kW", "1.4 MW"]

@@ -47,11 +47,15 @@ pub fn stranded(flow: Flow, place: Place) -> Int {
   spare = capacity(flow, place) - generated(flow, place)
   if spare < negligible { return 0 }
 
-  islands = circuit.find_islands(flow.grid)
-  is_needed = Place.all.any(other => {
-    is_dearer = is_running(flow, other) and cost(flow, other) > cost(flow, place)
-    islands[Int(other)] == islands[Int(place)] and (is_dearer or is_short(flow, other))
+  is_needed = network_of(flow, place).any(other => {
+    is_short(flow, other) or (is_running(flow, other) and cost(flow, other) > cost(flow, place))
   })
 
   if is_needed { spare } else { 0 }
+}
+
+// The places that lines connect to this one, and the place itself.
+pub fn network_of(flow: Flow, place: Place) -> List<Place> {
+  islands = circuit.find_islands(flow.grid)
+  Place.all.filter(other => islands[Int(other)] == islands[Int(place)])
 }
