@@ -13,6 +13,14 @@ pub fn money(dollars: Int) -> Text {
   if thousands < 1000 { "{sign}${thousands}k" } else { "{sign}${tenths(dollars.abs(), 100_000)}M" }
 }
 
+pub fn money_change(dollars: Int) -> Text {
+  if dollars >= 500 { "+{money(dollars)}" } else { money(dollars) }
+}
+
+pub fn exact_money(dollars: Int) -> Text {
+  "{if dollars < 0 { "−" } else { "" }}${count(dollars.abs())}"
+}
+
 pub fn count(number: Int) -> Text { number.with_commas() }
 
 pub fn list(names: [Text]) -> Text {
@@ -27,4 +35,6 @@ fn tenths(amount: Int, tenth: Int) -> Text {
 
 expect [0, 49_999, 50_000, -7_999_998].map(power) == ["0.0", "0.0", "0.1", "8.0"]
 expect [-499, 308_799, 999_500, -12_340_000].map(money) == ["$0", "$309k", "$1.0M", "−$12.3M"]
+expect [70, 600, -600].map(money_change) == ["$0", "+$1k", "−$1k"]
+expect exact_money(-1234) == "−$1,234"
 expect list(["a"]) == "a" and list(["a", "b", "c"]) == "a, b and c"

@@ -24,8 +24,10 @@ pub view Books() {
         "The books for year {@report.year}" if game.preview is not none { ", with your plan" }
       </h2>
       <p class="sums">
-        "{format.money(@report.sales())} sales − {format.money(@report.fuel)} running costs − {format.money(@report.upkeep)} upkeep = "
-        <b>"{format.money(@report.profit())} profit"</b>
+        "{format.exact_money(@report.sales())} sales − "
+        "{format.exact_money(@report.fuel)} running costs − "
+        "{format.exact_money(@report.upkeep)} upkeep = "
+        <b>"{format.exact_money(@report.profit())} profit"</b>
       </p>
     </header>
     <tabs.Tabs
@@ -74,7 +76,7 @@ view Bills() {
         "lit" => "{format.count(row.lit)}"
         "wanted" => "{format.count(row.wanted)}"
         "billed" => "{format.count(row.billed)}"
-        "dollars" => "${format.count(row.dollars)}"
+        "dollars" => "{format.exact_money(row.dollars)}"
         else => "{row.town}"
       }
     }

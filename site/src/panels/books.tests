@@ -14,7 +14,7 @@ test "the bills and the costs add up to the profit" {
   // Diesel makes 1.4 × 5 × 365 = 2,555 units at $90, and the dam the other 54,228 at $4.
   tab = open_with_diesel()
   expect tab.texts(css(".sums"))
-    == ["$4.0M sales − $447k running costs − $728k upkeep = $2.8M profit"]
+    == ["$3,974,740 sales − $446,862 running costs − $728,000 upkeep = $2,799,878 profit"]
   expect cells(tab)[..6] == ["High Fold", "1,000", "0", "6,040", "0", "$0"]
   expect cells(tab)[6..12] == ["Alderby", "2,400", "2,400", "14,497", "14,497", "$1,014,790"]
 }

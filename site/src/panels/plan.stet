@@ -63,7 +63,7 @@ view Effects(before: Outlook, after: Outlook) {
   <div class="effects">
     <h3>"This year"</h3>
     <Change
-      label="Profit"
+      label="Profit ({format.money_change(after.now().profit() - before.now().profit())})"
       before={before.now().profit()}
       after={after.now().profit()}
       write={format.money}

@@ -84,6 +84,7 @@ test "the preview's figures are the ones that come true" {
   set_time_limit(120s)
   tab = open_tab("/")
   tab.click(spot("Alderby – Millbeck"))
+  expect tab.is_visible("Profit (+$1.1M)")
   figures = tab.texts(css(".figures"))
   expect figures[..2] == ["$309k → $1.4M", "2,400 → 5,400"]
   expect tab.texts(css(".network .tag text")) == ["5.4", "was 2.4", "3.0"]
