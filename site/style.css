@@ -17,7 +17,7 @@
 /* The light at each time of day. */
 .time-day {
   --zenith: #62aee8; --horizon: #e2f3f4; --sun: #fff6c9; --sun-shift: 0 0;
-  --shade: #16323a; --darkness: 12%; --starlight: 0; --lamplight: 0;
+  --shade: #0d3a34; --darkness: 30%; --starlight: 0; --lamplight: 0;
 }
 .time-evening {
   --zenith: #51498a; --horizon: #ffab76; --sun: #ffe3a3; --sun-shift: 175px 34px;

@@ -108,6 +108,10 @@ view Furnace(x: Int, chimney: Int) {
   </g>
 }
 
+pub view Smelter(is_running: Bool) {
+  <g class="smelter" class.running={is_running}><Furnace x={66} chimney={36}/></g>
+}
+
 view Waterfall() {
   <path class="paint rock" d="M -10 10 L 4 -34 L 18 -52 H 50 L 66 -30 L 82 10 Z"/>
   <path class="paint pool" d="M 25 -52 h 16 l 5 64 h -26 z"/>

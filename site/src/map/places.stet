@@ -2,10 +2,11 @@
 import ../format
 import ../game
 import ../power/flow { Flow }
+import ../rules/calendar
 import ../rules/readings
 import ../rules/valley { Place }
 import ../rules/works { Works }
-import ./buildings { Cairn, Generator, GlowGradient, Town }
+import ./buildings { Cairn, Generator, GlowGradient, Smelter, Town }
 import ./hotspot { Hotspot }
 import ./layout { position }
 
@@ -15,6 +16,9 @@ pub view Buildings() {
     <g data-buildings={place.name} transform="translate({position(place).svg()})">
       if game.report.account(place) is some(account) {
         <Town people={account.people} supply={readings.supply(game.flow, place)}/>
+      }
+      if calendar.has_smelter(place, game.report.year) {
+        <Smelter is_running={readings.delivered(game.flow, place) > 0}/>
       }
       if place.plant is some(plant) {
         <Generator

@@ -3,5 +3,5 @@
 .survey.offered { stroke: #ffffffb0; }
 .survey.doomed { stroke: var(--full); stroke-dasharray: 8 8; }
 
-.plus circle { fill: #12172ab0; stroke: var(--outline, #ffffff50); stroke-width: 1.5; }
+.plus circle { fill: #12172ad0; stroke: var(--outline, #7fdcff80); stroke-width: 1.5; }
 .plus path { stroke: var(--planned); stroke-width: 2.4; stroke-linecap: round; }

@@ -1,4 +1,4 @@
-.books { grid-area: books; }
+.books { grid-area: books; --background: var(--card); }
 .books > header { flex-wrap: wrap; }
 .sums { color: var(--muted-foreground); }
 .sums b { color: var(--foreground); }

@@ -29,7 +29,7 @@ pub view Help(on.close) {
         </li>
         <li>
           <b>"Watch the wires."</b>
-          " Their tags are in megawatts. They sag as they fill, and turn red when full."
+          " They sag as they fill, and turn red when full. Their tags are in megawatts."
         </li>
       </ul>
       <details class="wide-only">

@@ -47,6 +47,7 @@ pub view Lesson() {
       aria-label="A dam, a hill and a town, with lines between them"
     >
       <path class="paint hill" d="M 0 170 C 150 170 200 78 290 78 S 440 170 590 165 V 230 H 0 Z"/>
+      <ellipse class="paint lake" cx="45" cy="187" rx="68" ry="10"/>
       <g transform="translate({points[dam].svg()})">
         <Generator plant={:dam} units={2} is_running={true}/>
       </g>

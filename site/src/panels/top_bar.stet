@@ -44,7 +44,12 @@ pub view TopBar() {
       <button class="ghost" disabled={not game.can_undo} on.click={game.undo()}>
         <Icon name={icons.undo_2}/>"Undo"
       </button>
-      <button class="primary" disabled={not game.can_run_year} on.click={game.run_year()}>
+      <button
+        class="primary"
+        disabled={not game.can_run_year}
+        title={if game.plan.is_empty() { none } else { "Build or discard your plan first." }}
+        on.click={game.run_year()}
+      >
         "Run the year"<Icon name={icons.step_forward}/>
       </button>
     </div>

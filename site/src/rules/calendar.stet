@@ -34,11 +34,15 @@ pub table event_in(year: Year) -> Event? {
   else                  => none
 }
 
+pub fn has_smelter(place: Place, year: Year) -> Bool {
+  place == :slatewell and year >= smelter_year
+}
+
 // The watts that a place asks for. Each person wants 1 kW at first, and 20 W more every year.
 pub fn demand(place: Place, people: Size, year: Year, period: Period) -> Size {
   peak = people * (1000 + 20 * (year - 1))
   weather = if event_in(year) is some(:winter) { 125 } else { 100 }
-  industry = if place == :slatewell and year >= smelter_year { 15 * megawatt } else { 0 }
+  industry = if has_smelter(place, year) { 15 * megawatt } else { 0 }
   peak * period.demand * weather / 10_000 + industry
 }
 
