@@ -6,6 +6,7 @@ import ./map/map { ValleyMap }
 import ./panels/books { Books }
 import ./panels/charter { Charter }
 import ./panels/inspector { Inspector }
+import ./panels/merit_order { MeritOrder }
 import ./panels/notes { EngineersNotes }
 import ./panels/plan { Plan }
 import ./panels/timeline { Timeline }
@@ -28,6 +29,7 @@ view Page() {
       } else {
         if not game.company.is_finished() { <EngineersNotes/> }
         <Charter/>
+        if game.selection is none { <MeritOrder/> }
       }
     </aside>
     <Timeline/>
