@@ -128,8 +128,7 @@ fn stranding(flow: Flow) -> List<Note> {
   held = Place.all.filter(place => readings.stranded(flow, place) > 0)
   if held.is_empty() { return [] }
 
-  unused = amount(held.sum(place => readings.stranded(flow, place)))
-  problem = "With {full_lines(flow)} full, {unused} is stranded at {titles(held)}."
+  problem = "With {full_lines(flow)} full, power is stranded at {titles(held)}."
   [Note { tone: :bad, text: "{problem} Select a red line to strengthen it." }]
 }
 

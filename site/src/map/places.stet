@@ -46,16 +46,17 @@ pub view PlaceLabels() {
 }
 
 view PlaceLabel(place: Place) {
-  live caption = caption_of(place, game.works, game.flow)
+  live captions = if place.is_town() {
+    town_captions(place, game.works, game.flow)
+  } else {
+    site_captions(place, game.works, game.flow)
+  }
 
   <g class="place" data-place={place.name} transform="translate({position(place).svg()})">
     <ellipse class="outline" cy="8" rx="62" ry="54"/>
     <text class="name" y="33">{place.title}</text>
-    <text class="caption {@caption.tone.name}" y="50">{@caption.text}</text>
-    if place.is_town() and readings.is_running(game.flow, place) {
-      <text class="caption idle" y="66">
-        "diesel {format.power(readings.generated(game.flow, place))}"
-      </text>
+    for i, caption in @captions key i {
+      <text class="caption {caption.tone.name}" y={50 + 16 * i}>{caption.text}</text>
     }
   </g>
 }
@@ -63,23 +64,28 @@ view PlaceLabel(place: Place) {
 type Tone = idle | working | held | short
 data Caption { tone: Tone, text: Text }
 
-fn caption_of(place: Place, works: Works, flow: Flow) -> Caption {
-  if place.is_town() { return town_caption(place, works, flow) }
+fn Caption.new(tone: Tone, text: Str) -> Caption { Caption { tone, text } }
 
-  plant = place.plant else return Caption { tone: :idle, text: "" }
-  if works.units(place) == 0 {
-    return Caption { tone: :idle, text: "{plant.source()} site" }
-  }
+fn site_captions(site: Place, works: Works, flow: Flow) -> List<Caption> {
+  plant = site.plant else return []
+  if works.units(site) == 0 { return [Caption(:idle, "{plant.source()} site")] }
 
-  output = format.megawatts(readings.generated(flow, place))
-  stranded = readings.stranded(flow, place)
-  if stranded == 0 { return Caption { tone: :working, text: "makes {output}" } }
-  Caption { tone: :held, text: "{output}, {format.power(stranded)} stranded" }
+  output = Caption(:working, "makes {format.megawatts(readings.generated(flow, site))}")
+  stranded = readings.stranded(flow, site)
+  if stranded == 0 { return [output] }
+  [output, Caption(:held, "{format.power(stranded)} stranded")]
 }
 
-fn town_caption(town: Place, works: Works, flow: Flow) -> Caption {
+fn town_captions(town: Place, works: Works, flow: Flow) -> List<Caption> {
   wanted = format.megawatts(readings.demand(flow, town))
-  if not works.reaches(town) { return Caption { tone: :idle, text: "wants {wanted}" } }
-  if not readings.is_short(flow, town) { return Caption { tone: :working, text: "uses {wanted}" } }
-  Caption { tone: :short, text: "{format.power(readings.delivered(flow, town))} of {wanted}" }
+  if not works.reaches(town) { return [Caption(:idle, "wants {wanted}")] }
+
+  supply = if readings.is_short(flow, town) {
+    Caption(:short, "{format.power(readings.delivered(flow, town))} of {wanted}")
+  } else {
+    Caption(:working, "uses {wanted}")
+  }
+
+  if not readings.is_running(flow, town) { return [supply] }
+  [supply, Caption(:idle, "diesel {format.power(readings.generated(flow, town))}")]
 }

@@ -15,7 +15,7 @@ fn houses(tab: BrowserTab, town: Place) -> (Int, Int) {
 
 test "each place says what it makes, gets or wants" {
   tab = open_overloaded()
-  expect caption(tab, :heron_dam) == "8.0 MW, 4.0 stranded"
+  expect caption(tab, :heron_dam) == "makes 8.0 MW, 1.4 stranded"
   expect caption(tab, :saltmouth) == "wants 12.0 MW"
   expect caption(tab, :far_falls) == "hydro site"
   tab.click("Night")

@@ -22,7 +22,7 @@ test "the bills and the costs add up to the profit" {
 test "diesel runs only while the line from the dam is full" {
   tab = open_with_diesel()
   tab.click("Generators")
-  expect cells(tab)[..5] == ["Heron Dam hydro", "$4", "12.0 MW", "8.0 MW", "4.0 MW"]
+  expect cells(tab)[..5] == ["Heron Dam hydro", "$4", "12.0 MW", "8.0 MW", "1.4 MW"]
   expect cells(tab)[5..] == ["Kingsmead diesel", "$90", "2.0 MW", "1.4 MW", "0.0 MW"]
   tab.click("Night")
   expect cells(tab)[..5] == ["Heron Dam hydro", "$4", "12.0 MW", "4.2 MW", "0.0 MW"]

@@ -14,7 +14,7 @@ test "a new player is told what to do first, and what's coming" {
 test "a shortage behind a full line is blamed on that line" {
   notes = notes_in(open_overloaded())
   expect notes[0].starts_with("You’re 1.4 MW short in ") and not notes[0].contains("No spare power")
-  expect notes[1].starts_with("With Heron Dam – Alderby full, 4.0 MW is stranded at Heron Dam.")
+  expect notes[1].starts_with("With Heron Dam – Alderby full, power is stranded at Heron Dam.")
 }
 
 test "a shortage in a drought is blamed on the generators" {

@@ -18,7 +18,7 @@ test "the dam's spare power is stranded only once something needs it" {
 
   // The two towns want 9.4 MW, and the dam has 12 MW behind an 8 MW line.
   joined = Outlook(Company().supposing([:line(:alderby_kingsmead, some(:timber))]))
-  expect readings.stranded(joined.now().flows.evening, :heron_dam) == 4_000_000
+  expect readings.stranded(joined.now().flows.evening, :heron_dam) == 1_400_000
 }
 
 test "a new town's load is reported against the old line that it fills" {

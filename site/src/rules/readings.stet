@@ -41,17 +41,16 @@ pub fn is_full(flow: Flow, route: Route) -> Bool {
 pub fn is_short(flow: Flow, town: Place) -> Bool { delivered(flow, town) < demand(flow, town) }
 pub fn is_running(flow: Flow, place: Place) -> Bool { generated(flow, place) >= negligible }
 
-// What a generator leaves unused while, on the same network, a dearer one runs or a town goes
-// short.
+// As much of a generator's spare power as its network could use, to make up a shortage or to
+// relieve dearer generators.
 pub fn stranded(flow: Flow, place: Place) -> Int {
   spare = capacity(flow, place) - generated(flow, place)
-  if spare < negligible { return 0 }
-
-  is_needed = network_of(flow, place).any(other => {
-    is_short(flow, other) or (is_running(flow, other) and cost(flow, other) > cost(flow, place))
+  needed = network_of(flow, place).sum(other => {
+    dearer = if cost(flow, other) > cost(flow, place) { generated(flow, other) } else { 0 }
+    demand(flow, other) - delivered(flow, other) + dearer
   })
 
-  if is_needed { spare } else { 0 }
+  if min(spare, needed) < negligible { 0 } else { min(spare, needed) }
 }
 
 // The places that lines connect to this one, and the place itself.
