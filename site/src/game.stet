@@ -57,7 +57,9 @@ pub fn build() { record(:build(@plan)) }
 pub live can_run_year = @plan.is_empty() and not @company.is_finished()
 
 pub fn run_year() {
-  if @can_run_year { record(:run_year) }
+  if not @can_run_year { return }
+  record(:run_year)
+  if @company.is_finished() { @selection = none }
 }
 
 pub live can_undo = not @draft.is_empty() or not @saved.value.moves.is_empty()

@@ -1,5 +1,5 @@
 import test_tabs { css }
-import ../player { open_after, standing, timber, years }
+import ../player { open_after, spot, standing, timber, years }
 import ../rules/company { Move }
 import ../rules/valley { Route }
 import ../rules/works { Order }
@@ -56,7 +56,9 @@ test "all three goals can be met" {
 
 test "a company that builds nothing meets no goal, and can play again" {
   tab = open_after(years(29))
+  tab.click(spot("Alderby"))
   tab.click("Run the year")
+  expect tab.texts(css("aside h2"))[0] == "Thirty years on"
   expect tab.name_of(css(".charter .stars")) == "0 of 3 stars"
   expect tab.is_disabled("Run the year")
 

@@ -57,14 +57,15 @@ pub fn Company.can_afford(self, price: Size) -> Bool { price == 0 or price <= @c
 
 pub fn Company.build(edit self, orders: [Order]) -> Bool {
   spec quoted = (old @works).price_of_all(orders)
-  claim result == (orders.all(order => order.is_possible()) and quoted <= max(0, old @cash))
+  spec is_allowed = old @records.size < 30 and orders.all(order => order.is_possible())
+  claim result == (is_allowed and quoted <= max(0, old @cash))
   claim if result { @cash == old @cash - quoted } else { identical(self, old self) }
 
   // Building never makes money, and never runs up a debt.
   claim min(0, old @cash) <= @cash <= old @cash
 
-  price = @works.price_of_all(orders)
-  if not orders.all(order => order.is_possible()) or not @can_afford(price) { return false }
+  if @is_finished() or not orders.all(order => order.is_possible()) { return false }
+  if not @can_afford(@works.price_of_all(orders)) { return false }
   self = @supposing(orders)
   true
 }

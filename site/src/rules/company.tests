@@ -14,7 +14,8 @@ test "a plan that's too dear, or impossible in any part, is refused whole" {
 }
 
 test "there's no thirty-first year" {
-  company = Company.after(List.filled(30, Move.run_year))
+  var company = Company.after(List.filled(30, Move.run_year))
   expect company.is_finished() and company.year() == 30
   expect Company.after(List.filled(31, Move.run_year)) == company
+  expect not company.build([:plant(:thornby, 1)])
 }
