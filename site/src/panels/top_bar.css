@@ -16,6 +16,10 @@ dd small { color: var(--muted-foreground); font-weight: 400; }
 
 .controls { display: flex; justify-content: end; gap: 0.25rem; }
 
+@media (width < 1200px) {
+  .optional { display: none; }
+}
+
 @media (width < 640px) {
   .standing, .controls { flex-basis: 100%; column-gap: 0.25rem; }
   .primary { flex: 1; }

@@ -36,10 +36,10 @@ pub view TopBar() {
     </dl>
     <div class="controls">
       <button class="ghost" on.click={@shows_help = true} aria-label="How it works">
-        <Icon name={icons.book_open}/><span class="wide-only">"How it works"</span>
+        <Icon name={icons.book_open}/><span class="optional">"How it works"</span>
       </button>
       <button class="ghost" on.click={ask_to_start_over()} aria-label="New game">
-        <Icon name={icons.refresh_ccw}/><span class="wide-only">"New game"</span>
+        <Icon name={icons.refresh_ccw}/><span class="optional">"New game"</span>
       </button>
       <button class="ghost" disabled={not game.can_undo} on.click={game.undo()}>
         <Icon name={icons.undo_2}/>"Undo"
