@@ -34,3 +34,10 @@ test "power that goes against a route's own direction is drawn running backward"
   expect tab.count(css(".current.backward")) == 1
   expect tab.count(css("[data-line=fold_alderby] .backward")) == 1
 }
+
+test "a tag's arrow points the way that the power goes" {
+  // From Alderby, High Fold is 125 to the right and 154 up, which is 51° above the level.
+  tab = open_after([:build([timber(:fold_alderby)])])
+  transform = tab.attribute(css("[aria-label='High Fold – Alderby'] .arrow"), "transform")
+  expect transform?.ends_with("rotate(309)") == true
+}

@@ -20,3 +20,12 @@ test "a line can be chosen from the keyboard, and says which way its power goes"
   tab.click("Close")
   expect tab.count(css(".inspector")) == 0
 }
+
+test "a town that's partly lit says how many have light, and what more diesel would cost" {
+  tab = open_after([:build([:plant(:kingsmead, 1)])])
+  tab.click(spot("Kingsmead"))
+  expect tab.is_visible("2,000 of its 7,000 people have light, and 100 more are coming.")
+  expect tab.texts(css("[aria-label=In] dt")) == ["In", "Made here"]
+  expect tab.is_visible("1 of 3 diesel sets")
+  expect tab.has_text(css(".units small"), "Each is 2 MW for $600k, and runs at $90 a unit.")
+}

@@ -85,6 +85,7 @@ test "the preview's figures are the ones that come true" {
   tab = open_tab("/")
   tab.click(spot("Alderby – Millbeck"))
   expect tab.is_visible("Profit (+$1.1M)")
+  expect tab.texts(css(".figures .gain"))[..2] == ["$1.4M", "5,400"]
   figures = tab.texts(css(".figures"))
   expect figures[..2] == ["$309k → $1.4M", "2,400 → 5,400"]
   expect tab.texts(css(".network .tag text")) == ["5.4", "was 2.4", "3.0"]
@@ -114,6 +115,7 @@ test "the preview warns of an expensive line that would overload an old one" {
   tab.click(spot("Alderby – Millbeck"))
   tab.click("Great pylons")
   expect tab.texts(css(".figures"))[1] == "12,000 → 11,207"
+  expect tab.texts(css(".figures .loss"))[1] == "11,207"
   expect tab.texts(css(".plan .notes li")) == [
     "With Heron Dam – Alderby full, Heron Dam is cut back by 0.8 MW in the evening.",
     "It takes light from Alderby and Kingsmead.",

@@ -47,3 +47,12 @@ test "running a year brings the map back to the present" {
   tab.click("Undo")
   expect tab.value("Look ahead to year") == "1"
 }
+
+test "sales that a plan would lose are drawn as lost" {
+  tab = open_tab("/")
+  before = bar_height(tab, 1, "forecast")
+  tab.click(spot("Heron Dam"))
+  tab.click("Remove a dam turbine")
+  expect tab.texts(css(".orders span")) == ["Scrap 1 dam turbine, Heron Dam"]
+  expect bar_height(tab, 1, "lost") == before and bar_height(tab, 1, "forecast") == 0.0
+}
