@@ -4,6 +4,7 @@ import ../advice
 import ../format
 import ../game
 import ../rules/outlook { Outlook }
+import ../rules/valley
 import ../rules/works { Order, Works }
 import ./notes { Notes }
 
@@ -91,12 +92,17 @@ view Effects(before: Outlook, after: Outlook) {
   <Notes notes={advice.about_plan(before, after)}/>
 }
 
+// Each town's count is rounded down, so a total can be off by this much for no real reason.
+const rounding = valley.towns.size
+
 view Change(label: Str, before: Int, after: Int, write: fn(Int) -> Text) {
   <p class="change">
     <span>{label}</span>
     <span class="figures">
       "{write(before)} → "
-      <b class.gain={after > before} class.loss={after < before}>{write(after)}</b>
+      <b class.gain={after > before + rounding} class.loss={after < before - rounding}>
+        {write(after)}
+      </b>
     </span>
   </p>
 }
