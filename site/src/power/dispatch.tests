@@ -1,3 +1,4 @@
+import ./best { best_worth, expect_best }
 import ./grid { Junction, Line, megawatt }
 
 fn plant(megawatts: Size, cost: Size) -> Junction {
@@ -159,4 +160,20 @@ test "where no line is full, the wiring doesn't decide who goes short" (
   star = mesh.filter(line => line.from == 0)
   expect dispatch(Grid { ..grid, lines: mesh }).delivered
     == dispatch(Grid { ..grid, lines: star }).delivered
+}
+
+test "no way of running a network beats its dispatch" (spots: [Spot; 5], links: [Link; 10]) {
+  expect_best(dispatch(grid_of(spots, links)))
+}
+
+test "behind a full line, three generators may have to move at once" {
+  // The line from 0 to 3 gets 3/4, 1/2 and 1/4 of the three outputs. The middle one alone would
+  // fill it, for $720 an hour, and moving power between any two would overload it or cost more.
+  grid = Grid {
+    junctions: [plant(50, 5), plant(50, 60), plant(50, 90), town(12)],
+    lines: [wire(0, 3, 6), wire(0, 1, 50), wire(1, 2, 50), wire(2, 3, 50)],
+  }
+
+  expect in_megawatts(dispatch(grid).generated) == [6.0, 0.0, 6.0, 0.0]
+  expect best_worth(grid).round_to(3) == F64(12 * 100_000 - 6 * 5 - 6 * 90)
 }

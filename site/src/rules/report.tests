@@ -1,3 +1,5 @@
+import random
+import ../power/best { expect_best }
 import ./catalog { Wire }
 import ./readings
 
@@ -69,4 +71,32 @@ test "any network in the valley obeys Ohm's law, and strands power only when a l
   if Place.all.any(place => readings.stranded(flow, place) > 0) {
     expect Route.all.any(route => readings.is_full(flow, route))
   }
+}
+
+// Anything from a few poles to a full mesh, with towns of any size that they could have by then.
+fn drawn_valley(edit rng: random.Rng) -> Grid {
+  (wired, strong, built) = (0.3 + 0.7 * rng.float(), rng.float(), 0.2 + 0.8 * rng.float())
+  var orders = List<works.Order>()
+  for route in Route.all {
+    wire = if rng.chance(strong) { rng.choice(Wire.all) } else { some(Wire.timber) }
+    if rng.chance(wired) { orders.push(:line(route, wire)) }
+  }
+
+  for place in Place.all {
+    plant = place.plant else continue
+    if rng.chance(built) { orders.push(:plant(place, 1 + rng.below(plant.most))) }
+  }
+
+  year: Year = 1 + rng.below(30)
+  var census = first_census()
+  for town in valley.towns {
+    for _ in 0..rng.below(year) { census[town] += census[town] * town.growth / 100 }
+  }
+
+  grid_for(Works().after(orders), census, year, Period.all[rng.below(3)])
+}
+
+test "no way of running a network in the valley beats its dispatch" (seed: u64) {
+  var rng = random.new(seed)
+  for _ in 0..10 { expect_best(dispatch(drawn_valley(edit rng))) }
 }

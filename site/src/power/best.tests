@@ -1,0 +1,135 @@
+// A slow model of the best dispatch, which shares no code with the real one. That works from each
+// line's share of each bid. Here every junction's voltage is an unknown, Ohm's and Kirchhoff's laws
+// are written out as rows, and the textbook simplex method solves the lot.
+import ./flow { Flow }
+import ./grid { Grid }
+
+// The rule in README.md: a unit is delivered unless it would add more than this to the fuel bill.
+const most_for_a_unit = 100_000.0
+
+// Expects that no other way of running the network is worth more, in dollars an hour.
+pub fn expect_best(flow: Flow) {
+  var worth = 0.0, allowed = 0.002
+  for i, here in flow.grid.junctions {
+    (generated, delivered) = (F64(flow.generated[i]) / 1e6, F64(flow.delivered[i]) / 1e6)
+    worth += most_for_a_unit * delivered - F64(here.cost) * generated
+
+    // A town that's partly supplied is rounded down to a whole watt. Sharing out a shortage may
+    // cost 3 cents for each unit that's missing, and settling ties 0.3 cents for each that's not.
+    if 0 < flow.delivered[i] < here.demand { allowed += most_for_a_unit / 1e6 }
+    allowed += 0.03 * (F64(here.demand) / 1e6 - delivered) + 0.003 * delivered
+  }
+
+  expect (best_worth(flow.grid) - worth).abs() < allowed
+}
+
+pub fn best_worth(grid: Grid) -> F64 {
+  var gains = List.filled(3 * grid.junctions.size, 0.0)
+  for i, here in grid.junctions {
+    gains[made(i)] = -F64(here.cost)
+    gains[used(i)] = most_for_a_unit
+  }
+
+  var worth = 0.0
+  for unknown, amount in solve(laws_of(grid), gains) { worth += gains[unknown] * amount }
+
+  worth
+}
+
+// Each junction has three unknowns. None is negative, which is no hardship for the voltages, since
+// only their differences matter.
+fn made(junction: Int) -> Int { 3 * junction }
+fn used(junction: Int) -> Int { 3 * junction + 1 }
+fn volts(junction: Int) -> Int { 3 * junction + 2 }
+
+// The weighted sum of the unknowns is at most `most`.
+type Row { weights: List<F64>, most: F64 }
+
+fn laws_of(grid: Grid) -> List<Row> {
+  width = 3 * grid.junctions.size
+  var rows = List<Row>()
+  var surpluses = List.filled(grid.junctions.size, List.filled(width, 0.0))
+  highest_volts =
+    grid.lines.filter(line => line.limit > 0).sum(line => line.ohms * F64(line.limit) / 1e6)
+  for i, here in grid.junctions {
+    rows.push(at_most(width, made(i), F64(here.capacity) / 1e6))
+    rows.push(at_most(width, used(i), F64(here.demand) / 1e6))
+    rows.push(at_most(width, volts(i), highest_volts))
+    surpluses[i][made(i)] = 1.0
+    surpluses[i][used(i)] = -1.0
+  }
+
+  for line in grid.lines {
+    if line.limit == 0 { continue }
+    var current = List.filled(width, 0.0)
+    current[volts(line.from)] += 1.0 / line.ohms
+    current[volts(line.to)] -= 1.0 / line.ohms
+    rows += either_way(current, F64(line.limit) / 1e6)
+    for unknown, weight in current {
+      surpluses[line.from][unknown] -= weight
+      surpluses[line.to][unknown] += weight
+    }
+  }
+
+  rows + surpluses.flat_map(surplus => either_way(surplus, 0.0))
+}
+
+fn at_most(width: Size, unknown: Int, most: F64) -> Row {
+  Row { weights: List.filled_by(width, i => if i == unknown { 1.0 } else { 0.0 }), most }
+}
+
+fn either_way(weights: [F64], most: F64) -> List<Row> {
+  [Row { weights, most }, Row { weights: weights.map(weight => -weight), most }]
+}
+
+// The unknowns that gain the most. Each row also has an unknown for its slack, and each step swaps
+// one that's idle at zero for one that's active.
+fn solve(take rows: List<Row>, gains: [F64]) -> List<F64> {
+  var goal = Row { weights: gains, most: 0.0 }
+  var idle: List<Int> = List.filled_by(gains.size, i => i)
+  var active: List<Int> = List.filled_by(rows.size, i => gains.size + i)
+  for _ in 0..10_000 {
+    var column = 0
+    for i, gain in goal.weights {
+      if gain > goal.weights[column] { column = i }
+    }
+
+    if goal.weights[column] < 1e-6 {
+      return List.filled_by(gains.size, i => active.find(i).map(at => rows[at].most) else 0.0)
+    }
+
+    at = tightest(rows, column)
+    scale = replace(edit rows[at].weights[column], 1.0)
+    solved = Row {
+      weights: rows[at].weights.map(each => each / scale),
+      most: rows[at].most / scale,
+    }
+
+    for edit row in rows { row.eliminate(column, solved) }
+    goal.eliminate(column, solved)
+    rows[at] = solved
+    (idle[column], active[at]) = (active[at], idle[column])
+  }
+
+  panic("the model is going round in circles")
+}
+
+// The row that first stops a column from growing. Each gets a hair more room, so that a tie goes to
+// the largest weight, which loses the fewest digits.
+fn tightest(rows: [Row], column: Int) -> Int {
+  var found: Int? = none, least = F64.infinity()
+  for i, row in rows {
+    if row.weights[column] < 1e-7 { continue }
+    room = (max(row.most, 0.0) + 1e-10) / row.weights[column]
+    if room < least { (found, least) = (i, room) }
+  }
+
+  found else panic("the model has no limit")
+}
+
+fn Row.eliminate(edit self, column: Int, solved: Row) {
+  factor = replace(edit @weights[column], 0.0)
+  if factor == 0.0 { return }
+  for i, weight in solved.weights { @weights[i] -= factor * weight }
+  @most -= factor * solved.most
+}
