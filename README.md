@@ -44,9 +44,13 @@ These are only tested:
   resistance as each line's weight.
 - Each year is 365 alike days, of a day, an evening and a night. Droughts and other events come in
   fixed years, so there's no luck in it.
-- The company delivers as much as it can, and then does so at the least cost. So it runs diesel at
-  a loss to keep lights on. Behind a full line, it may leave one town dark if more power then
-  reaches the others. Otherwise, a shortage is shared out a quarter of each town's demand at a time.
+- The company counts each unit (MWh) that it delivers as worth $100,000, and gets the most from that
+  worth less its fuel. So it runs diesel at a loss to keep lights on, and delivers all that it can
+  unless a further unit would add over $100,000 to the fuel bill. That takes a full line, and is
+  rare: in 200,000 drawn networks, the most that it held back was about 10 kW.
+- Behind a full line, it may leave one town dark if more power then reaches the others. Otherwise, a
+  shortage is shared out a quarter of each town's demand at a time, even if that costs up to 3 cents
+  a unit more.
 - A town's people have light in proportion to how much of its evening demand is met, and it grows
   by 4% to 6% of those people each year.
 - Power is "stranded" if a generator has it to spare while its network is short or runs dearer ones.

@@ -1,11 +1,12 @@
-// Decides how hard each generator runs. It delivers as much as the lines allow, and then does so at
-// the least cost. So cheaper generators run first, and are cut back when a line would overload.
+// Decides how hard each generator runs. It gets the most from the worth of what's delivered, less
+// the fuel. So cheaper generators run first, and are cut back when a line would overload.
 import ./circuit { Circuit }
 import ./flow { Flow, Target }
 import ./grid { Grid, to_megawatts }
 import ./simplex { Choice, Constraint }
 
-// This is so far above the price of any fuel that light comes before savings.
+// In dollars for each MWh. This is so far above the price of any fuel that light comes before
+// savings, unless a full line means swapping megawatts of cheap power for dear to gain a kilowatt.
 const worth_of_light = 100_000.0
 
 // Each town's demand is cut into slices, and its earlier ones are worth a shade more. That shares a

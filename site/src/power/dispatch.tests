@@ -63,6 +63,32 @@ test "a shortage is shared, and an island with no generator stays dark" {
   expect in_megawatts(flow.delivered) == [0.0, 4.0, 2.0, 0.0]
 }
 
+// The town's 5 MW line takes slightly less of the diesel's output than of the free power, by the
+// `ohms` between the two. So swapping a unit for diesel delivers `ohms` of a unit more.
+fn squeezed(ohms: F64) -> Flow {
+  dispatch(Grid {
+    junctions: [plant(50, 0), plant(50, 90), town(20)],
+    lines: [wire(0, 2, 5), wire(1, 2, 50), wire(0, 1, 50, ohms: ohms)],
+  })
+}
+
+test "a unit is delivered unless it would add over $100,000 to the fuel bill" {
+  // Each extra unit costs 90 × 1.00091 / 0.00091 = $98,991, and then 90 × 1.0009 / 0.0009 =
+  // $100,090.
+  expect squeezed(0.00091).generated == [0, 10_004_550, 0]
+  expect squeezed(0.0009).generated == [9_995_504, 0, 0]
+}
+
+test "behind a full line, one town goes dark if more then reaches another" {
+  // The 2 MW line gets two thirds of what the first town takes, and one third of the second's.
+  flow = dispatch(Grid {
+    junctions: [plant(50, 5), town(8), town(8)],
+    lines: [wire(0, 1, 2), wire(0, 2, 50), wire(1, 2, 50)],
+  })
+
+  expect flow.delivered == [0, 0, 6 * megawatt]
+}
+
 const count = 5
 
 type Small = Int where 0 <= it <= 12
@@ -160,6 +186,25 @@ test "where no line is full, the wiring doesn't decide who goes short" (
   star = mesh.filter(line => line.from == 0)
   expect dispatch(Grid { ..grid, lines: mesh }).delivered
     == dispatch(Grid { ..grid, lines: star }).delivered
+}
+
+test "where no line is full, every watt is used, and a shortage is shared by quarters" (
+  spots: [Spot; 5],
+  links: [Link; 10],
+) {
+  grid = grid_of(spots, links)
+  mesh = grid.lines.map(line => Line { ..line, limit: 100 * megawatt })
+  delivered = dispatch(Grid { ..grid, lines: mesh }).delivered
+  expect delivered.sum()
+    == min(spots.sum(spot => spot.capacity), spots.sum(spot => spot.demand)) * megawatt
+
+  // No town starts on a quarter of its demand until every town has all the earlier ones.
+  for i, one in grid.junctions {
+    for quarters in 1..4 {
+      if 4 * delivered[i] <= quarters * one.demand { continue }
+      for j, other in grid.junctions { expect 4 * delivered[j] >= quarters * other.demand }
+    }
+  }
 }
 
 test "no way of running a network beats its dispatch" (spots: [Spot; 5], links: [Link; 10]) {
