@@ -40,6 +40,8 @@ pub fn has_smelter(place: Place, year: Year) -> Bool {
 
 // The watts that a place asks for. Each person wants 1 kW at first, and 20 W more every year.
 pub fn demand(place: Place, people: Size, year: Year, period: Period) -> Size {
+  claim (result == 0) == (people == 0 and not (place == :slatewell and year >= 15))
+
   peak = people * (1000 + 20 * (year - 1))
   weather = if event_in(year) is some(:winter) { 125 } else { 100 }
   industry = if has_smelter(place, year) { 15 * megawatt } else { 0 }
@@ -48,6 +50,8 @@ pub fn demand(place: Place, people: Size, year: Year, period: Period) -> Size {
 
 // The watts that one unit of a plant can make.
 pub fn output(plant: Plant, year: Year, period: Period) -> Size {
+  claim result <= plant.megawatts * 1_000_000
+
   full = plant.megawatts * megawatt
   match (plant, event_in(year)) {
     (:solar, _) => full * period.sun / 100

@@ -1,6 +1,6 @@
 // The company over its thirty years. A game is a list of moves, and everything follows from those.
 import json { Json }
-import ./calendar { Year, last_year }
+import ./calendar { Period, Year, last_year }
 import ./report { Census, Report }
 import ./works { Order, Works }
 
@@ -78,6 +78,24 @@ pub fn Company.run_year(edit self) -> Report {
   } else {
     identical(self, old self)
   }
+
+  // The year is run on this company's own lines and generators, for its own people.
+  claim result.year == min(old @records.size + 1, 30)
+  claim every period: Period {
+    report.is_grid_of(
+      result.flows.during(period).grid,
+      old @works,
+      old @census,
+      result.year,
+      period,
+    )
+  }
+
+  claim every period: Period {
+    report.is_within_ratings(result.flows.during(period), old @works)
+  }
+
+  claim identical(@works, old @works) and @spent == old @spent
 
   outcome = Report(@works, @census, @year())
   if @is_finished() { return outcome }

@@ -4,6 +4,7 @@ import ../power/flow { Flow }
 import ../power/grid { Grid, Junction, Line, megawatt }
 import ./billing { Bill, watt_hours_per_unit }
 import ./calendar { Period, Year }
+import ./catalog { Wire }
 import ./valley { Place, Route }
 import ./works { Works }
 
@@ -22,6 +23,50 @@ pub fn Day.during(self, period: Period) -> read Flow {
   }
 }
 
+// The grid has just these works' lines and generators, and these people, at this time of this year.
+pub spec fn is_grid_of(
+  grid: Grid,
+  works: Works,
+  census: Census,
+  year: Year,
+  period: Period,
+) -> Bool {
+  grid.junctions.size == Place.all.size
+    and grid.lines.size == Route.all.size
+    and (every route: Route { is_line_of(grid.lines[Int(route)], route, works.wire(route)) })
+    and (every place: Place {
+      here = grid.junctions[Int(place)]
+      here.demand == calendar.demand(place, census.get(place) else 0, year, period)
+        and if place.plant is some(plant) {
+          here.capacity == works.units(place) * calendar.output(plant, year, period)
+            and here.cost == calendar.fuel_price(plant, year)
+        } else {
+          here.capacity == 0
+        }
+    })
+}
+
+pub spec fn is_line_of(line: Line, route: Route, wire: Wire?) -> Bool {
+  line.from == Int(route.from)
+    and line.to == Int(route.to)
+    and if wire is some(kind) {
+      line.limit == kind.megawatts * 1_000_000 and identical(line.ohms, route.ohms(kind))
+    } else {
+      line.limit == 0
+    }
+}
+
+// No route carries more than its wire is rated for, and no place makes more than its generators
+// are.
+pub spec fn is_within_ratings(flow: Flow, works: Works) -> Bool {
+  (every route: Route {
+    flow.carried[Int(route)].abs() <= (works.wire(route)?.megawatts else 0) * 1_000_000
+  })
+    and (every place: Place {
+      flow.generated[Int(place)] <= works.units(place) * (place.plant?.megawatts else 0) * 1_000_000
+    })
+}
+
 // `lit` counts the people who have light, which goes by the share of the evening's demand that's
 // met.
 pub data Account { town: Place, people: Size, lit: Size, units_wanted: Int, bill: Bill }
@@ -29,6 +74,13 @@ pub data Account { town: Place, people: Size, lit: Size, units_wanted: Int, bill
 pub data Report { year: Year, flows: Day, accounts: List<Account>, fuel: Int, upkeep: Int }
 
 pub fn Report.new(works: Works, census: Census, year: Year) -> Report {
+  claim result.year == year
+  claim every period: Period {
+    is_grid_of(result.flows.during(period).grid, works, census, year, period)
+  }
+
+  claim every period: Period { is_within_ratings(result.flows.during(period), works) }
+
   // A town is billed for each whole unit that reached it, and for nothing else.
   claim every account in result.accounts {
     account.bill.units == watt_hours_received(result.flows, account.town) / 1_000_000
@@ -71,6 +123,8 @@ pub fn Report.next_census(self) -> Census {
 }
 
 fn grid_for(works: Works, census: Census, year: Year, period: Period) -> Grid {
+  claim is_grid_of(result, works, census, year, period)
+
   junctions = Place.all.map(place => {
     demand = calendar.demand(place, census.get(place) else 0, year, period)
     plant = place.plant else return Junction { demand }

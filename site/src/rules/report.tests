@@ -1,6 +1,5 @@
 import random
 import ../power/best { expect_best }
-import ./catalog { Wire }
 import ./readings
 
 fn first_year(orders: [works.Order]) -> Report { Report(Works().after(orders), first_census(), 1) }
