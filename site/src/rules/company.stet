@@ -23,6 +23,7 @@ pub type Company {
   // Every dollar is accounted for.
   claim @cash == starting_cash + @records.sum(record => record.profit) - @spent
   claim @records.size <= 30
+  claim report.lists_the_towns(@census)
 
 pub fn Company.new() -> Company {
   Company {
@@ -74,7 +75,7 @@ pub fn Company.build(edit self, orders: [Order]) -> Bool {
 pub fn Company.run_year(edit self) -> Report {
   claim @records.size == min(old @records.size + 1, 30)
   claim if old @records.size < 30 {
-    @cash == old @cash + result.profit()
+    @cash == old @cash + result.profit() and @records == old @records + [record_of(result, @cash)]
   } else {
     identical(self, old self)
   }
@@ -107,6 +108,9 @@ pub fn Company.run_year(edit self) -> Report {
 }
 
 fn record_of(outcome: Report, cash: Int) -> Record {
+  claim (result.year, result.profit, result.cash) == (outcome.year, outcome.profit(), cash)
+  claim 70 * result.units_sold == outcome.sales()
+
   Record {
     year: outcome.year,
     units_wanted: outcome.accounts.sum(account => account.units_wanted),

@@ -10,10 +10,22 @@ import ./works { Works }
 
 pub type Census = Map<Place, Size>
 
-pub fn first_census() -> Census { Map.of(valley.towns, town => (town, town.people)) }
+pub spec fn lists_the_towns(census: Census) -> Bool {
+  every place: Place { census.has(place) == place.is_town() }
+}
+
+pub fn first_census() -> Census {
+  claim lists_the_towns(result)
+  claim every town in valley.towns { result.get(town) == town.people }
+
+  Map.of(valley.towns, town => (town, town.people))
+}
 
 // A flow has a junction for each Place and a line for each Route, in their order.
-pub data Day { day: Flow, evening: Flow, night: Flow }
+pub type Day { pub readonly day: Flow, pub readonly evening: Flow, pub readonly night: Flow }
+  claim @day.grid.junctions.size == Place.all.size
+  claim @evening.grid.junctions.size == Place.all.size
+  claim @night.grid.junctions.size == Place.all.size
 
 pub fn Day.during(self, period: Period) -> read Flow {
   match period {
@@ -71,9 +83,23 @@ pub spec fn is_within_ratings(flow: Flow, works: Works) -> Bool {
 // met.
 pub data Account { town: Place, people: Size, lit: Size, units_wanted: Int, bill: Bill }
 
-pub data Report { year: Year, flows: Day, accounts: List<Account>, fuel: Int, upkeep: Int }
+pub type Report {
+  pub readonly year: Year,
+  pub readonly flows: Day,
+  pub readonly accounts: List<Account>,
+  pub readonly fuel: Int,
+  pub readonly upkeep: Int,
+}
+  // Each town has one account, and no other place has any.
+  claim @accounts.size == valley.towns.size
+  claim every i, account in @accounts { account.town == valley.towns[i] }
+  // A town is billed for each whole unit that reached it, and for nothing else.
+  claim every account in @accounts { account.bill.units == units_received(@flows, account.town) }
+  // Fuel is paid for just what each generator made.
+  claim @fuel == Place.all.sum(place => fuel_burned(@flows, place))
 
 pub fn Report.new(works: Works, census: Census, year: Year) -> Report {
+  proved require lists_the_towns(census)
   claim result.year == year
   claim every period: Period {
     is_grid_of(result.flows.during(period).grid, works, census, year, period)
@@ -81,9 +107,9 @@ pub fn Report.new(works: Works, census: Census, year: Year) -> Report {
 
   claim every period: Period { is_within_ratings(result.flows.during(period), works) }
 
-  // A town is billed for each whole unit that reached it, and for nothing else.
-  claim every account in result.accounts {
-    account.bill.units == watt_hours_received(result.flows, account.town) / 1_000_000
+  // No power goes to a place that has no bill.
+  claim every place: Place {
+    place.is_town() or watt_hours_received(result.flows, place) == 0
   }
 
   flows = Day {
@@ -92,7 +118,7 @@ pub fn Report.new(works: Works, census: Census, year: Year) -> Report {
     night: dispatch(grid_for(works, census, year, :night)),
   }
 
-  accounts = census.map((town, people) => flows.account(town, people))
+  accounts = valley.towns.map(town => flows.account(town, census[town]))
   fuel = Place.all.sum(place => flows.fuel_bill(place))
   Report { year, flows, accounts, fuel, upkeep: works.upkeep() }
 }
@@ -104,12 +130,45 @@ pub spec fn watt_hours_received(flows: Day, town: Place) -> Int {
   )
 }
 
-pub fn Report.sales(self) -> Int { @accounts.sum(account => account.bill.dollars) }
-pub fn Report.profit(self) -> Int { @sales() - @fuel - @upkeep }
+pub spec fn units_received(flows: Day, town: Place) -> Int {
+  watt_hours_received(flows, town) / 1_000_000
+}
+
+// In whole dollars.
+pub spec fn fuel_burned(flows: Day, place: Place) -> Int {
+  365
+    * (
+      10 * burning(flows.day, place) + 5 * burning(flows.evening, place)
+        + 9 * burning(flows.night, place)
+    ) / 1_000_000
+}
+
+pub spec fn burning(flow: Flow, place: Place) -> Int {
+  flow.generated[Int(place)] * flow.grid.junctions[Int(place)].cost
+}
+
+pub fn Report.sales(self) -> Int {
+  claim result == 70 * valley.towns.sum(town => units_received(@flows, town))
+
+  @accounts.sum(account => account.bill.dollars)
+}
+
+pub fn Report.profit(self) -> Int {
+  claim result == 70 * valley.towns.sum(town => units_received(@flows, town)) - @fuel - @upkeep
+
+  @sales() - @fuel - @upkeep
+}
+
 pub fn Report.people(self) -> Int { @accounts.sum(account => account.people) }
 pub fn Report.lit(self) -> Int { @accounts.sum(account => account.lit) }
 
 pub fn Report.account(self, place: Place) -> Account? {
+  claim if result is some(found) {
+    found.town == place and @accounts.has(found)
+  } else {
+    not place.is_town()
+  }
+
   @accounts.first_where(account => account.town == place)
 }
 
@@ -119,6 +178,8 @@ pub fn Account.is_fully_lit(self) -> Bool { @lit == @people }
 pub fn Account.newcomers(self) -> Size { @lit * @town.growth / 100 }
 
 pub fn Report.next_census(self) -> Census {
+  claim lists_the_towns(result)
+
   Map.of(@accounts, account => (account.town, account.people + account.newcomers()))
 }
 
@@ -157,6 +218,8 @@ fn Day.account(self, town: Place, people: Size) -> Account {
 }
 
 fn Day.fuel_bill(self, place: Place) -> Int {
+  claim result == fuel_burned(self, place)
+
   at = Int(place)
   @watt_hours(flow => flow.generated[at] * flow.grid.junctions[at].cost) / watt_hours_per_unit
 }

@@ -25,6 +25,10 @@ pub fn Place.is_town(self) -> Bool { @people > 0 }
 
 pub const towns: List<Place> = Place.all.filter(place => place.is_town())
 
+pub proof fn towns_are_listed_once(place: Place) {
+  claim towns.count(town => town == place) == if place.is_town() { 1 } else { 0 }
+}
+
 pub table Route       | from: Place | to: Place   | km: Size {
   heron_fold          | :heron_dam  | :high_fold  | 20
   heron_alderby       | :heron_dam  | :alderby    | 12
