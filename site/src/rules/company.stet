@@ -3,6 +3,7 @@ import json { Json }
 import ./calendar { Period, Year, last_year }
 import ./report { Census, Report }
 import ./works { Order, Works }
+import ./valley
 
 pub const starting_cash = 8_000_000
 
@@ -97,6 +98,23 @@ pub fn Company.run_year(edit self) -> Report {
   }
 
   claim identical(@works, old @works) and @spent == old @spent
+
+  // Between one year and the next, each town grows by its share of the people who had light.
+  claim if old @records.size < 29 {
+    every account in result.accounts {
+      @census.get(account.town)
+        == (old @census)[account.town] + account.lit * account.town.growth / 100
+    }
+  }
+
+  // A town that's dark in the evening never grows, and no town shrinks.
+  claim every town in valley.towns {
+    if result.flows.evening.delivered[Int(town)] == 0 {
+      @census[town] == (old @census)[town]
+    } else {
+      @census[town] >= (old @census)[town]
+    }
+  }
 
   outcome = Report(@works, @census, @year())
   if @is_finished() { return outcome }

@@ -83,6 +83,13 @@ pub spec fn is_within_ratings(flow: Flow, works: Works) -> Bool {
 // met.
 pub data Account { town: Place, people: Size, lit: Size, units_wanted: Int, bill: Bill }
 
+pub spec fn is_lit_by(account: Account, evening: Flow) -> Bool {
+  (got, wanted) =
+    (evening.delivered[Int(account.town)], evening.grid.junctions[Int(account.town)].demand)
+  account.lit <= account.people
+    and account.lit == if got == 0 { 0 } else { account.people * got / wanted }
+}
+
 pub type Report {
   pub readonly year: Year,
   pub readonly flows: Day,
@@ -95,6 +102,7 @@ pub type Report {
   claim every i, account in @accounts { account.town == valley.towns[i] }
   // A town is billed for each whole unit that reached it, and for nothing else.
   claim every account in @accounts { account.bill.units == units_received(@flows, account.town) }
+  claim every account in @accounts { is_lit_by(account, @flows.evening) }
   // Fuel is paid for just what each generator made.
   claim @fuel == Place.all.sum(place => fuel_burned(@flows, place))
 
@@ -107,20 +115,21 @@ pub fn Report.new(works: Works, census: Census, year: Year) -> Report {
 
   claim every period: Period { is_within_ratings(result.flows.during(period), works) }
 
+  claim every account in result.accounts { census.get(account.town) == account.people }
+
   // No power goes to a place that has no bill.
   claim every place: Place {
     place.is_town() or watt_hours_received(result.flows, place) == 0
   }
 
   flows = Day {
-    day: dispatch(grid_for(works, census, year, :day)),
-    evening: dispatch(grid_for(works, census, year, :evening)),
-    night: dispatch(grid_for(works, census, year, :night)),
+    day: flow_for(works, census, year, :day),
+    evening: flow_for(works, census, year, :evening),
+    night: flow_for(works, census, year, :night),
   }
 
   accounts = valley.towns.map(town => flows.account(town, census[town]))
-  fuel = Place.all.sum(place => flows.fuel_bill(place))
-  Report { year, flows, accounts, fuel, upkeep: works.upkeep() }
+  Report { year, flows, accounts, fuel: flows.fuel(), upkeep: works.upkeep() }
 }
 
 pub spec fn watt_hours_received(flows: Day, town: Place) -> Int {
@@ -175,12 +184,35 @@ pub fn Report.account(self, place: Place) -> Account? {
 pub fn Account.is_fully_lit(self) -> Bool { @lit == @people }
 
 // Newcomers only move in beside people who have light.
-pub fn Account.newcomers(self) -> Size { @lit * @town.growth / 100 }
+pub fn Account.newcomers(self) -> Size {
+  claim if @town.is_town() { @lit * 4 / 100 <= result <= @lit * 6 / 100 }
+
+  @lit * @town.growth / 100
+}
 
 pub fn Report.next_census(self) -> Census {
   claim lists_the_towns(result)
+  claim every account in @accounts {
+    result.get(account.town) == account.people + account.lit * account.town.growth / 100
+  }
+
+  prove every account in @accounts { account.town.is_town() }
+  prove every place: Place {
+    not place.is_town() or any account in @accounts { account.town == place }
+  }
+
+  prove every i, one in @accounts {
+    every j, other in @accounts { i == j or one.town != other.town }
+  }
 
   Map.of(@accounts, account => (account.town, account.people + account.newcomers()))
+}
+
+fn flow_for(works: Works, census: Census, year: Year, period: Period) -> Flow {
+  claim is_grid_of(result.grid, works, census, year, period)
+  claim is_within_ratings(result, works)
+
+  dispatch(grid_for(works, census, year, period))
 }
 
 fn grid_for(works: Works, census: Census, year: Year, period: Period) -> Grid {
@@ -204,7 +236,8 @@ fn grid_for(works: Works, census: Census, year: Year, period: Period) -> Grid {
 }
 
 fn Day.account(self, town: Place, people: Size) -> Account {
-  claim result.town == town and result.bill.units == watt_hours_received(self, town) / 1_000_000
+  claim result.town == town and result.bill.units == units_received(self, town)
+  claim result.people == people and is_lit_by(result, @evening)
 
   at = Int(town)
   peak = @evening.grid.junctions[at].demand
@@ -215,6 +248,12 @@ fn Day.account(self, town: Place, people: Size) -> Account {
     units_wanted: @watt_hours(flow => flow.grid.junctions[at].demand) / watt_hours_per_unit,
     bill: Bill.for_energy(@watt_hours(flow => flow.delivered[at])),
   }
+}
+
+fn Day.fuel(self) -> Int {
+  claim result == Place.all.sum(place => fuel_burned(self, place))
+
+  Place.all.sum(place => @fuel_bill(place))
 }
 
 fn Day.fuel_bill(self, place: Place) -> Int {
