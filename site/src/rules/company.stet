@@ -38,6 +38,8 @@ pub fn Company.new() -> Company {
 
 // A move that the rules refuse is skipped, so any saved list gives a sound company.
 pub fn Company.after(moves: [Move]) -> Company {
+  claim works.fits_the_sites(result.works)
+
   var company = Company()
   for move in moves {
     match move {
@@ -62,6 +64,12 @@ pub fn Company.build(edit self, orders: [Order]) -> Bool {
   spec is_allowed = old @records.size < 30 and orders.all(order => order.is_possible())
   claim result == (is_allowed and quoted <= max(0, old @cash))
   claim if result { @cash == old @cash - quoted } else { identical(self, old self) }
+
+  // The company gets what it ordered, and pays for just what it gains. Nothing else changes.
+  claim if result { works.is_as_ordered(old @works, orders, @works) }
+  claim old @cash - @cash == works.price_of_additions(old @works, @works)
+  claim identical(@census, old @census) and identical(@records, old @records)
+  claim if works.fits_the_sites(old @works) { works.fits_the_sites(@works) }
 
   // Building never makes money, and never runs up a debt.
   claim min(0, old @cash) <= @cash <= old @cash

@@ -108,7 +108,7 @@ pub type Report {
 
 pub fn Report.new(works: Works, census: Census, year: Year) -> Report {
   proved require lists_the_towns(census)
-  claim result.year == year
+  claim result.year == year and result.upkeep == works.upkeep()
   claim every period: Period {
     is_grid_of(result.flows.during(period).grid, works, census, year, period)
   }

@@ -21,9 +21,11 @@ pub fn Order.is_possible(self) -> Bool {
 
 pub type Works { wires: Map<Route, Wire>, plants: Map<Place, Units> }
 
+pub const no_works = Works { wires: Map(), plants: Map() }
+
 // The company starts with one dam, and a line to one village.
 pub fn Works.new() -> Works {
-  var works = Works { wires: Map(), plants: Map() }
+  var works = copy no_works
   works.carry_out(:plant(:heron_dam, 1))
   works.carry_out(:line(:heron_alderby, some(:timber)))
   works
@@ -31,6 +33,10 @@ pub fn Works.new() -> Works {
 
 pub fn Works.wire(self, route: Route) -> Wire? { @wires.get(route) }
 pub fn Works.units(self, place: Place) -> Units { @plants.get(place) else 0 }
+
+pub spec fn fits_the_sites(works: Works) -> Bool {
+  every place: Place { works.units(place) <= (place.plant?.most else 0) }
+}
 
 // Whether the company has a generator or the end of a line there.
 pub fn Works.reaches(self, place: Place) -> Bool {
@@ -45,21 +51,65 @@ fn Works.carry_out(edit self, order: Order) {
   }
 }
 
+// What the last order that names a route asks for, or `otherwise` if none does.
+pub spec fn wire_ordered(orders: [Order], route: Route, otherwise: Wire?) -> Wire? {
+  last = orders.last() else return otherwise
+  if last is :line(named, wire) and named == route { return wire }
+  wire_ordered(orders[..orders.size - 1], route, otherwise)
+}
+
+pub spec fn units_ordered(orders: [Order], place: Place, otherwise: Int) -> Int {
+  last = orders.last() else return otherwise
+  if last is :plant(named, units) and named == place { return units }
+  units_ordered(orders[..orders.size - 1], place, otherwise)
+}
+
+// `after` has all that was ordered, and is otherwise just like `before`.
+pub spec fn is_as_ordered(before: Works, orders: [Order], after: Works) -> Bool {
+  (every route: Route {
+    after.wire(route) == wire_ordered(orders, route, before.wire(route))
+  })
+    and (every place: Place {
+      after.units(place) == units_ordered(orders, place, before.units(place))
+    })
+}
+
 pub fn Works.after(self, orders: [Order]) -> Works {
+  claim is_as_ordered(self, orders, result)
+  claim if fits_the_sites(self) and orders.all(order => order.is_possible()) {
+    fits_the_sites(result)
+  }
+
   var works = copy self
-  for order in orders { works.carry_out(order) }
+  for at, order in orders {
+    invariant is_as_ordered(self, orders[..at], works)
+    invariant if fits_the_sites(self) and orders.all(each => each.is_possible()) {
+      fits_the_sites(works)
+    }
+
+    works.carry_out(order)
+  }
 
   works
 }
 
 // The fewest orders that would turn these works into `wanted`.
 pub fn Works.orders_for(self, wanted: Works) -> List<Order> {
+  claim result.sum(order => @price_of(order)) == price_of_additions(self, wanted)
+
   var orders = List<Order>()
-  for place in Place.all {
+  for at, place in Place.all {
+    invariant orders.sum(order => @price_of(order))
+      == Place.all[..at].sum(each => price_of_units_added(self, wanted, each))
+
     if wanted.units(place) != @units(place) { orders.push(:plant(place, wanted.units(place))) }
   }
 
-  for route in Route.all {
+  spec for_plants = orders.sum(order => @price_of(order))
+  for at, route in Route.all {
+    invariant orders.sum(order => @price_of(order))
+      == for_plants + Route.all[..at].sum(each => price_of_wire_added(self, wanted, each))
+
     if wanted.wire(route) != @wire(route) { orders.push(:line(route, wanted.wire(route))) }
   }
 
@@ -83,11 +133,31 @@ pub fn Works.price_of(self, order: Order) -> Size {
   }
 }
 
+// The catalog's price for whatever `after` has that `before` lacks.
+pub spec fn price_of_additions(before: Works, after: Works) -> Int {
+  Place.all.sum(place => price_of_units_added(before, after, place))
+    + Route.all.sum(route => price_of_wire_added(before, after, route))
+}
+
+pub spec fn price_of_units_added(before: Works, after: Works, place: Place) -> Int {
+  plant = place.plant else return 0
+  plant.price * max(0, after.units(place) - before.units(place))
+}
+
+pub spec fn price_of_wire_added(before: Works, after: Works, route: Route) -> Int {
+  wire = after.wire(route) else return 0
+  if before.wire(route) == wire { 0 } else { wire.price_per_km * route.km }
+}
+
 pub fn Works.price_of_all(self, orders: [Order]) -> Size {
+  claim result == price_of_additions(self, @after(orders))
+
   @orders_for(@after(orders)).sum(order => @price_of(order))
 }
 
 pub fn Works.upkeep(self) -> Size {
+  claim result == price_of_additions(no_works, self) * 4 / 100
+
   lines = Route.all.sum(route => line_price(route, @wire(route)))
   plants = Place.all.sum(place => plant_price(place, @units(place)))
   (lines + plants) * upkeep_percent / 100
