@@ -21,7 +21,7 @@ pub live outlook = Outlook(@company)
 // The draft has each order as it was given, for Undo, and the plan has only their net effect.
 var draft: List<Order> = []
 pub live plan = @company.works.orders_for(@company.works.after(@draft))
-pub live preview = if @plan.is_empty() { none } else { some(Outlook(@company.supposing(@plan))) }
+pub live preview = if @plan.is_empty() { none } else { some(Outlook.with_plan(@company, @plan)) }
 
 // These are what the map shows, which includes the plan.
 pub var selection: Subject? = none

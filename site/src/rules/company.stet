@@ -71,6 +71,9 @@ pub fn Company.build(edit self, orders: [Order]) -> Bool {
   claim identical(@census, old @census) and identical(@records, old @records)
   claim if works.fits_the_sites(old @works) { works.fits_the_sites(@works) }
 
+  // It's now the very company that the preview supposed.
+  claim if result { identical(self, (old self).supposing(orders)) }
+
   // Building never makes money, and never runs up a debt.
   claim min(0, old @cash) <= @cash <= old @cash
 

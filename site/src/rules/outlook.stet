@@ -4,20 +4,80 @@ import ./company { Company, Record }
 import ./readings
 import ./report { Report }
 import ./valley { Place, Route }
-import ./works { Works }
+import ./works { Order, Works }
 
 // `reports` run from the company's present year to the last, and `records` cover all thirty.
-pub data Outlook { works: Works, reports: List<Report>, records: List<Record> }
+pub type Outlook {
+  pub readonly works: Works,
+  pub readonly reports: List<Report>,
+  pub readonly records: List<Record>,
+}
+  claim @reports.size >= 1 and @records.size == 30
+  claim every i, report in @reports { report.year == 31 - @reports.size + i }
+
+// A claim can't call a method that edits the company, so these two make the real moves on a copy.
+pub fn bought(take company: Company, plan: [Order]) -> Company? {
+  if company.build(plan) { company } else { none }
+}
+
+pub fn played(take company: Company) -> (Company, Report)? {
+  report = company.run_year()
+  (company, report)
+}
+
+// The company after it has really run some years, with its report for the last of them. It's none
+// only if one of those would panic.
+pub spec fn after_years(company: Company, years: Int) -> (Company, Report)? {
+  if years <= 1 { return played(company) }
+  played((try after_years(company, years - 1)).0)
+}
+
+pub spec fn comes_true(report: Report, company: Company, years: Int) -> Bool {
+  after_years(company, years) is some((_, real)) and identical(report, real)
+}
+
+// Each of the outlook's years, and its books at the end, are what the company gets by running them.
+pub spec fn foretells(outlook: Outlook, company: Company) -> Bool {
+  identical(outlook.works, company.works)
+    and outlook.reports.size == 31 - company.year()
+    and (every i, report in outlook.reports { comes_true(report, company, i + 1) })
+    and after_years(company, outlook.reports.size) is some((ended, _))
+    and identical(outlook.records, ended.records)
+}
+
+pub fn Outlook.with_plan(company: Company, plan: [Order]) -> Outlook {
+  // A preview comes true.
+  claim if bought(company, plan) is some(buyer) { foretells(result, buyer) }
+
+  Outlook(company.supposing(plan))
+}
 
 pub fn Outlook.new(take company: Company) -> Outlook {
+  claim foretells(result, old company)
+
   var reports: List<Report> = [company.run_year()]
-  while not company.is_finished() { reports.push(company.run_year()) }
+  while not company.is_finished() {
+    invariant identical(company.works, (old company).works)
+    invariant reports.size >= 1 and company.records.size == (old company).year() + reports.size - 1
+    invariant after_years(old company, reports.size) is some((real, _)) and identical(company, real)
+    invariant every i, report in reports {
+      report.year == (old company).year() + i and comes_true(report, old company, i + 1)
+    }
+
+    reports.push(company.run_year())
+  }
 
   Outlook { works: company.works, reports, records: company.records }
 }
 
 pub fn Outlook.now(self) -> read Report { @reports[0] }
-pub fn Outlook.in_year(self, year: Year) -> read Report { @reports[year - @now().year] }
+
+pub fn Outlook.in_year(self, year: Year) -> read Report {
+  claim result.year == year
+
+  @reports[year - @now().year]
+}
+
 pub fn Outlook.ending(self) -> Record { @records[calendar.last_year - 1] }
 
 // The first year in which a line is full at some time of day.
