@@ -1,3 +1,7 @@
+import json
+import random
+import ./model { Model }
+
 test "cash pays for purchases, and takes in each year's profit" {
   company = Company.after([:run_year, :build([:plant(:thornby, 2)])])
   expect company.cash == 8_000_000 + 308_799 - 1_200_000
@@ -18,4 +22,57 @@ test "there's no thirty-first year" {
   expect company.is_finished() and company.year() == 30
   expect Company.after(List.filled(31, Move.run_year)) == company
   expect not company.build([:plant(:thornby, 1)])
+}
+
+fn as_model(company: Company) -> Model {
+  Model {
+    wires: valley.Route.all.map(route => company.works.wire(route)),
+    units: valley.Place.all.map(place => Int(company.works.units(place))),
+    people: valley.Place.all.map(place => Int(company.census.get(place) else 0)),
+    cash: company.cash,
+    years_run: company.records.size,
+  }
+}
+
+test "a whole drawn game agrees with a plain model, and so does any part of its save" (seed: u64) {
+  var rng = random.new(seed)
+  var moves: List<Move> = [:build(model.opening)]
+  var company = Company.after(moves), plain = Model().having(model.opening)
+  var history: List<Model> = [Model(), plain]
+  for _ in 0..90 {
+    if rng.chance(0.4) {
+      moves.push(:run_year)
+      _ = company.run_year()
+      plain = plain.after_years(1)
+    } else {
+      var orders = List<Order>()
+      for _ in 0..rng.below(4) { orders.push(plain.having(orders).drawn_order(edit rng)) }
+
+      // A save that was edited by hand could ask for anything.
+      if rng.chance(0.1) {
+        orders.push(:plant(valley.Place.all[rng.below(16)], rng.below(6)))
+      }
+
+      moves.push(:build(orders))
+      expect company.build(orders) == plain.may_buy(orders)
+      if plain.may_buy(orders) { plain = plain.having(orders) }
+    }
+
+    expect as_model(company) == plain
+    history.push(plain)
+  }
+
+  // This is what Undo and a reload do.
+  kept = rng.below(moves.size + 1)
+  reloaded = json.decode<List<Move>>(json.encode(moves[..kept]))
+  expect as_model(Company.after(reloaded)) == history[kept]
+}
+
+test "a company that's overdrawn can take things down, but can't buy" {
+  var company =
+    Company.after([Move.build([:line(:heron_alderby, none)])] + List.filled(14, Move.run_year))
+  expect company.cash == 8_000_000 - 14 * 600_000
+  expect not company.build([:plant(:heron_dam, 0), :plant(:alderby, 1)])
+  expect company.build([:plant(:heron_dam, 0)])
+  expect company.cash == -400_000
 }

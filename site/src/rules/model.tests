@@ -1,0 +1,144 @@
+// A plain model of the company, written from README.md. It shares the price lists, the calendar and
+// the dispatch with the game, and those have their own tests.
+import random { Rng }
+import ../power/dispatch { dispatch }
+import ../power/grid { Grid, Junction, Line }
+import ./calendar { Period, Year }
+import ./catalog { Wire }
+import ./valley { Place, Route, towns }
+import ./works { Order }
+
+// The lists go by the position of a Route or a Place.
+pub data Model {
+  wires: List<Wire?>,
+  units: List<Int>,
+  people: List<Int>,
+  cash: Int,
+  years_run: Int,
+}
+
+pub fn Model.new() -> Model {
+  Model {
+    wires: Route.all.map(route => if route == :heron_alderby { some(Wire.timber) } else { none }),
+    units: Place.all.map(place => if place == :heron_dam { 1 } else { 0 }),
+    people: Place.all.map(place => Int(place.people)),
+    cash: 8_000_000,
+    years_run: 0,
+  }
+}
+
+pub fn Model.year(self) -> Year { min(@years_run + 1, 30) }
+
+// The company once it has paid for some orders, even if it couldn't.
+pub fn Model.having(self, orders: [Order]) -> Model {
+  var next = copy self
+  for order in orders {
+    match order {
+      :line(route, wire) => next.wires[Int(route)] = wire
+      :plant(place, units) => next.units[Int(place)] = units
+    }
+  }
+
+  for i, route in Route.all {
+    if next.wires[i] != @wires[i] { next.cash -= route.km * (next.wires[i]?.price_per_km else 0) }
+  }
+
+  for i, place in Place.all {
+    for _ in @units[i]..next.units[i] { next.cash -= place.plant?.price else 0 }
+  }
+
+  next
+}
+
+pub fn Model.may_buy(self, orders: [Order]) -> Bool {
+  cash = @having(orders).cash
+  @years_run < 30
+    and (cash >= 0 or cash == @cash)
+    and not orders.any(
+      order => order is :plant(place, units) and units > (place.plant?.most else 0)
+    )
+}
+
+// One year's figures. `sold` and `lit` go by the position of a Place.
+pub data Books { sold: List<Int>, lit: List<Int>, profit: Int }
+
+pub fn Model.books(self) -> Books {
+  flows = Period.all.map(period => dispatch(@grid(period)))
+  var books = Books { sold: [], lit: [], profit: 0 }
+  for i, place in Place.all {
+    var received = 0, made = 0
+    for at, hours in [3650, 1825, 3285] {
+      received += hours * flows[at].delivered[i]
+      made += hours * flows[at].generated[i]
+    }
+
+    here = flows[1].grid.junctions[i]
+    books.sold.push(received / 1_000_000)
+    books.lit.push(@people[i] * flows[1].delivered[i] / max(1, here.demand))
+    books.profit += 70 * books.sold[i] - made * here.cost / 1_000_000
+    books.profit -= @units[i] * (place.plant?.price else 0) / 25
+  }
+
+  for i, route in Route.all {
+    books.profit -= route.km * (@wires[i]?.price_per_km else 0) / 25
+  }
+
+  books
+}
+
+fn Model.grid(self, period: Period) -> Grid {
+  junctions = Place.all.map(place => Junction {
+    capacity: @units[Int(place)]
+      * (place.plant.map(plant => calendar.output(plant, @year(), period)) else 0),
+    cost: place.plant.map(plant => calendar.fuel_price(plant, @year())) else 0,
+    demand: calendar.demand(place, @people[Int(place)], @year(), period),
+  })
+
+  lines = Route.all.map(route => Line {
+    from: Int(route.from),
+    to: Int(route.to),
+    limit: (@wires[Int(route)]?.megawatts else 0) * 1_000_000,
+    ohms: F64(route.km) * (@wires[Int(route)]?.ohms_per_km else 1.0),
+  })
+
+  Grid { junctions, lines }
+}
+
+pub fn Model.after_years(self, count: Int) -> Model {
+  var later = copy self
+  for _ in 0..min(count, 30 - @years_run) {
+    books = later.books()
+    later.cash += books.profit
+    later.years_run += 1
+    if later.years_run == 30 { break }
+    for town in towns {
+      later.people[Int(town)] += books.lit[Int(town)] * town.growth / 100
+    }
+  }
+
+  later
+}
+
+// An order that a player might give: a line from the network, a stronger or weaker wire, one unit
+// more or fewer, or a line taken down.
+pub fn Model.drawn_order(self, edit rng: Rng) -> Order {
+  strung = Route.all.filter(route => @wires[Int(route)] is not none)
+  place = rng.choice(strung.flat_map(route => [route.from, route.to])) else :heron_dam
+  if rng.chance(0.35) and place.plant is some(plant) {
+    units = @units[Int(place)]
+    is_scrapping = units == plant.most or (units > 0 and rng.chance(0.3))
+    return :plant(place, if is_scrapping { units - 1 } else { units + 1 })
+  }
+
+  route = rng.choice(Route.all.filter(each => each.touches(place))) else panic("no route")
+  wires: List<Wire?> = [
+    some(:timber), some(:timber), some(:timber), some(:steel), some(:pylons), none,
+  ]
+  :line(route, wires[rng.below(if strung.has(route) { 6 } else { 5 })])
+}
+
+// A good first purchase, which earns enough to pay for upgrades later.
+pub const opening: List<Order> = [
+  :line(:alderby_kingsmead, some(:timber)), :line(:heron_fold, some(:timber)),
+  :line(:fold_millbeck, some(:timber)),
+]
