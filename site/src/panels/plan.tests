@@ -48,6 +48,15 @@ test "Undo steps back through the plan before it touches the past" {
   expect tab.count(css(".plan")) == 0 and standing(tab)[0] == "2 of 30"
 }
 
+test "Undo brings back a plan's last order once it's left out, and doesn't take back a year" {
+  tab = open_after(years(1))
+  tab.click(spot("Alderby – Millbeck"))
+  tab.click("Leave out: Timber poles, Alderby – Millbeck")
+  expect tab.count(css(".plan")) == 0
+  tab.click("Undo")
+  expect tab.is_visible("Build for $1.8M") and standing(tab)[0] == "2 of 30"
+}
+
 test "taking down the only line is free, and leaves just the dam's upkeep" {
   tab = open_tab("/")
   tab.click(spot("Heron Dam – Alderby"))
