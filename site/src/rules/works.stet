@@ -95,10 +95,12 @@ pub fn Works.after(self, orders: [Order]) -> Works {
 
 // The fewest orders that would turn these works into `wanted`.
 pub fn Works.orders_for(self, wanted: Works) -> List<Order> {
+  claim is_as_ordered(self, result, wanted)
   claim result.sum(order => @price_of(order)) == price_of_additions(self, wanted)
 
   var orders = List<Order>()
   for at, place in Place.all {
+    invariant is_ordered_up_to(self, orders, wanted, at, 0)
     invariant orders.sum(order => @price_of(order))
       == Place.all[..at].sum(each => price_of_units_added(self, wanted, each))
 
@@ -107,6 +109,7 @@ pub fn Works.orders_for(self, wanted: Works) -> List<Order> {
 
   spec for_plants = orders.sum(order => @price_of(order))
   for at, route in Route.all {
+    invariant is_ordered_up_to(self, orders, wanted, Place.all.size, at)
     invariant orders.sum(order => @price_of(order))
       == for_plants + Route.all[..at].sum(each => price_of_wire_added(self, wanted, each))
 
@@ -114,6 +117,24 @@ pub fn Works.orders_for(self, wanted: Works) -> List<Order> {
   }
 
   orders
+}
+
+// The orders make this many of the places and routes as they're wanted, and leave the rest alone.
+spec fn is_ordered_up_to(
+  owned: Works,
+  orders: [Order],
+  wanted: Works,
+  places: Int,
+  routes: Int,
+) -> Bool {
+  (every place: Place {
+    units_ordered(orders, place, owned.units(place))
+      == if Int(place) < places { wanted.units(place) } else { owned.units(place) }
+  })
+    and (every route: Route {
+      wire_ordered(orders, route, owned.wire(route))
+        == if Int(route) < routes { wanted.wire(route) } else { owned.wire(route) }
+    })
 }
 
 // The order that puts back whatever `order` would change.
