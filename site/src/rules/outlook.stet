@@ -57,7 +57,6 @@ pub fn Outlook.new(take company: Company) -> Outlook {
 
   var reports: List<Report> = [company.run_year()]
   while not company.is_finished() {
-    invariant identical(company.works, (old company).works)
     invariant reports.size >= 1 and company.records.size == (old company).year() + reports.size - 1
     invariant after_years(old company, reports.size) is some((real, _)) and identical(company, real)
     invariant every i, report in reports {

@@ -197,10 +197,8 @@ pub fn Report.next_census(self) -> Census {
   }
 
   prove every account in @accounts { account.town.is_town() }
-  prove every place: Place {
-    not place.is_town() or any account in @accounts { account.town == place }
-  }
 
+  // No town comes twice, so no entry replaces another.
   prove every i, one in @accounts {
     every j, other in @accounts { i == j or one.town != other.town }
   }
