@@ -2,8 +2,8 @@
 import json { Json }
 import ./calendar { Period, Year, last_year }
 import ./report { Census, Report }
-import ./works { Order, Works }
 import ./valley
+import ./works { Order, Works }
 
 pub const starting_cash = 8_000_000
 
@@ -108,6 +108,7 @@ pub fn Company.run_year(edit self) -> Report {
     report.is_within_ratings(result.flows.during(period), old @works)
   }
 
+  claim result.upkeep == (old @works).upkeep()
   claim identical(@works, old @works) and @spent == old @spent
 
   // Between one year and the next, each town grows by its share of the people who had light.

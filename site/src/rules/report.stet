@@ -88,6 +88,7 @@ pub spec fn is_lit_by(account: Account, evening: Flow) -> Bool {
     (evening.delivered[Int(account.town)], evening.grid.junctions[Int(account.town)].demand)
   account.lit <= account.people
     and account.lit == if got == 0 { 0 } else { account.people * got / wanted }
+    and if account.people > 0 and wanted > 0 { account.is_fully_lit() == (got == wanted) }
 }
 
 pub type Report {
