@@ -18,25 +18,46 @@ It's written in Stet, whose pages are experimental, and has only been tried in C
 
 ## The rules that it keeps
 
-These are proved, for every network:
+These are proved, for every network and every company:
 
 - The power entering each junction equals the power leaving it, to the watt. The page rounds each
   figure to 0.1 MW.
-- No line carries more than its limit, no generator makes more than it can, and no town gets more
-  than it asked for. Working out those limits from the purchases and the weather is only tested.
-- A town's bill is $70 for each whole megawatt-hour that reached it in the year, and nothing more.
-- The cash is always the starting cash, plus each year's profit, less what was spent. A purchase
-  takes just its quoted price and never runs up a debt, and one that's refused changes nothing. The
-  prices, running costs and upkeep themselves are only tested.
+- Each year is run on just the company's own lines and generators, for its own people, in that year.
+  No line carries more than its wire is rated for, and a route with no wire carries nothing. No
+  generator makes more than its rating or the weather allows, and no town gets more than it wants.
+- Every town has exactly one bill, of $70 for each whole megawatt-hour that reached it in the year,
+  and no power is delivered anywhere else. Sales are just those bills. Profit is sales, less fuel
+  for what each generator made, less upkeep at 4% of the price of what the company owns.
+- The cash is always the starting cash, plus each year's profit, less what was spent.
+- A purchase gives the company what it ordered, takes the catalog's price for just what's new, and
+  changes nothing else. It never runs up a debt or overfills a site. It's refused only if it costs
+  too much, an order is too big for its site or the years are over, and then changes nothing.
+- A town's people have light in proportion to how much of its evening demand is met, so it's fully
+  lit just when all of that is. From one year to the next it grows by 4% to 6% of those people,
+  rounded down. A town that's dark in the evening never grows, and no town shrinks.
+- A preview comes true. If the company buys the plan and then nothing more, every year's flows,
+  bills and cash are exactly the preview's.
 
-These are only tested:
+The proofs are about calls that return, so they don't rule out a panic. They take the tables of
+prices, places and routes as given. They don't cover the floating-point solver, and a network that
+delivered nothing would satisfy them. They also stop short of the page's state and views.
+
+So these are only tested:
 
 - Current divides by resistance. Generated networks are compared with a separate slow model, and
   checked against Ohm's law.
-- Cheaper generators run first, and are cut back only for a full line. Likewise, a town goes short
-  only if no spare power can get to it. (A network that delivered nothing would satisfy the proofs.)
-- A preview is just what happens after buying, and towns grow only when they have light.
-- What the page shows. Page tests read back its figures, tables, bars, sag and lit houses.
+- Cheaper generators run first, and are cut back only for a full line. The whole dispatch is
+  compared with the best one by the rule below, which a separate solver finds, on small networks and
+  on drawn valleys. Other tests try each side of that rule's $100,000, and how a shortage is shared.
+- How much a town wants, and how the hour and the year's events change output and the price of fuel.
+- That the page previews and buys the plan that the player made, and that Undo and a reload bring
+  back the right company. Drawn games with upgrades and removals are compared with a plain model,
+  both in the rules and through the page's controls.
+- What the page shows, including stranded power, the goals and the engineer's notes. Page tests read
+  back its figures, tables, bars, sag and lit houses.
+
+A saved game is checked as it's read. One that can't be read starts a new game, and a move that the
+rules refuse is skipped.
 
 ## Choices that the brief left open
 
@@ -65,6 +86,8 @@ Everything is under site/src.
 - power/ knows nothing of the game. A linear program proposes the flows in floating point, and
   flow.stet follows it in whole watts, by steps that can't unbalance a junction or pass a limit.
 - rules/ has the valley, the prices, the bills, the company and its forecasts.
+- power/best.tests and rules/model.tests are the slow models that the tests compare with. Keep them,
+  and the claims' spec functions, apart from the code that they check.
 - game.stet has the page's state, and map/ and panels/ draw it.
 
 It uses Stet's look, icons, data tables, zoomable frame, tabs, dialogs and shortcuts. It leaves out
