@@ -71,6 +71,14 @@ test "the keys work, but don't run a year past an open plan or behind a dialog" 
   expect standing(tab)[0] == "2 of 30"
 }
 
+test "holding the keys for Undo takes back one year, and not the whole game" {
+  tab = open_after(years(20))
+  tab.key_down("ctrl")
+  tab.key_down("z")
+  for _ in 0..25 { tab.key_repeat("z") }
+  expect standing(tab)[0] == "20 of 30"
+}
+
 test "random play never breaks the page" {
   set_time_limit(240s)
   open_after(years(27)).run_random_steps(60)
