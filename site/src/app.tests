@@ -79,6 +79,16 @@ test "holding the keys for Undo takes back one year, and not the whole game" {
   expect standing(tab)[0] == "20 of 30"
 }
 
+test "holding any shortcut does just what one press of it does" {
+  keys = commands.all[each(0..commands.all.size)].keys.replace("mod", "ctrl")
+  chord = keys.split('+').list()
+  tab = open_after(years(20))
+  for key in chord { tab.key_down(key) }
+  after_one_press = tab.screen()
+  tab.key_repeat(chord[chord.size - 1])
+  expect tab.screen() == after_one_press
+}
+
 test "random play never breaks the page" {
   set_time_limit(240s)
   open_after(years(27)).run_random_steps(60)
