@@ -17,7 +17,10 @@ view Page() {
 
   <main
     on.keydown={
-      if @listener.press(event, commands.all) is some(chosen) { commands.perform(chosen) }
+      chosen = @listener.press(event, commands.all) else return
+
+      // A key that's held counts once, since nothing brings back what Undo takes.
+      if not event.repeat { commands.perform(chosen) }
     }
   >
     <TopBar/>
