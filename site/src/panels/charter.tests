@@ -77,3 +77,10 @@ test "starting over in the middle asks first" {
   tab.click("Start over")
   expect standing(tab)[0] == "1 of 30"
 }
+
+test "Play again doesn't erase a finished game until the player agrees" {
+  tab = open_after(years(30))
+  tab.click("Play again")
+  tab.reload()
+  expect standing(tab)[0] == "30 of 30"
+}
