@@ -12,12 +12,15 @@ import ./panels/plan { Plan }
 import ./panels/timeline { Timeline }
 import ./panels/top_bar { TopBar }
 
+// Starting over erases the game, so no control does it unless the player has just agreed.
+claim before game.start_over() { dialog.confirm returned true }
+
 view Page() {
   var listener = shortcuts.Listener()
 
   <main
     on.keydown={
-      chosen = @listener.press(event, commands.all) else return
+      chosen = @listener.press(event, commands.all()) else return
 
       // A key that's held counts once, since nothing brings back what Undo takes.
       if not event.repeat { commands.perform(chosen) }

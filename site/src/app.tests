@@ -80,7 +80,7 @@ test "holding the keys for Undo takes back one year, and not the whole game" {
 }
 
 test "holding any shortcut does just what one press of it does" {
-  keys = commands.all[each(0..commands.all.size)].keys.replace("mod", "ctrl")
+  keys = commands.all()[each(0..commands.all().size)].keys.replace("mod", "ctrl")
   chord = keys.split('+').list()
   tab = open_after(years(20))
   for key in chord { tab.key_down(key) }

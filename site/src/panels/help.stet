@@ -33,7 +33,7 @@ pub view Help(on.close) {
         </li>
       </ul>
       <details class="wide-only">
-        <summary>"Keys"</summary><shortcuts.Sheet commands={commands.all}/>
+        <summary>"Keys"</summary><shortcuts.Sheet commands={commands.all()}/>
       </details>
       <button class="primary" on.click={on.close()}>"Back to the valley"</button>
     </div>
