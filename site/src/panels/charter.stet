@@ -3,6 +3,7 @@ import icons { Icon }
 import ../format
 import ../game
 import ../rules/goals { Goal }
+import ./top_bar
 
 table verdict(stars: Int) -> Str {
   0    => "The candle makers have nothing to fear from you."
@@ -31,7 +32,7 @@ pub view Charter() {
       for goal in Goal.all { <Progress goal={goal}/> }
     </ul>
     if @is_over {
-      <button class="primary" on.click={game.start_over()}>"Play again"</button>
+      <button class="primary" on.click={top_bar.ask_to_start_over()}>"Play again"</button>
     }
   </section>
 }

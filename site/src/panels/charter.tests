@@ -65,6 +65,7 @@ test "a company that builds nothing meets no goal, and can play again" {
   // The line's 8 MW lights 5,063 people, at 1,580 W each.
   expect tab.texts(css(".tally"))[..2] == ["0 of 8", "5,063 of 100,000"]
   tab.click("Play again")
+  tab.click("Start over")
   expect tab.texts(css(".tally")) == ["1 of 8", "2,400 of 100,000", "$8.0M of $300.0M"]
 }
 

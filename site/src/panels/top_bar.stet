@@ -6,7 +6,7 @@ import ../game
 import ../rules/calendar { last_year }
 import ./help { Help }
 
-action ask_to_start_over() {
+pub action ask_to_start_over() {
   skip if running
 
   is_sure = await dialog.confirm(
