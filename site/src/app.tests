@@ -1,5 +1,5 @@
 import test_tabs { css, open_blank_tab, open_tab }
-import ./player { open_after, spot, standing, years }
+import ./player { open_after, save_unheard, spot, standing, years }
 
 with test_tabs
 
@@ -30,6 +30,14 @@ test "the game outlasts a reload, and a save that can't be read starts a new one
   tab.store(:local, "game", "[nonsense")
   tab.reload()
   expect standing(tab)[0] == "1 of 30"
+}
+
+test "Undo in a tab that missed a move doesn't erase that move" {
+  tab = open_after(years(2))
+  save_unheard(tab, years(10))
+  tab.click("Undo")
+  tab.reload()
+  expect standing(tab)[0] == "11 of 30"
 }
 
 test "the page fits a phone, where a finger can plan a line" {

@@ -13,6 +13,11 @@ pub fn open_after(moves: List<Move>) -> BrowserTab {
   tab
 }
 
+// Another tab saves these moves while this one is frozen, so it isn't told.
+pub fn save_unheard(tab: BrowserTab, moves: List<Move>) {
+  tab.store(:local, "game", json.encode(Saved { moves }), is_heard: false)
+}
+
 pub fn years(count: Size) -> List<Move> { List.filled(count, Move.run_year) }
 
 // The year, the cash, the profit and the people with light.
