@@ -1,5 +1,6 @@
 import test_tabs { css, open_blank_tab, open_tab }
 import ./player { open_after, save_unheard, spot, standing, years }
+import ./rules/company { Move }
 
 with test_tabs
 
@@ -38,6 +39,24 @@ test "Undo in a tab that missed a move doesn't erase that move" {
   tab.click("Undo")
   tab.reload()
   expect standing(tab)[0] == "11 of 30"
+}
+
+test "a tab that's out of date catches up, and changes nothing that's saved" {
+  tab = open_after(years(2))
+  clicks: List<Text> = each(
+    ["Run the year"],
+    ["Undo"],
+    [spot("Alderby – Millbeck"), "Build for $1.8M"],
+    ["New game", "Start over"],
+  )
+
+  // The other tab has gone on, gone back, or made just as many moves of its own.
+  theirs: List<Move> = each(years(5), years(1), [:run_year, :build([:plant(:gull_point, 1)])])
+  save_unheard(tab, theirs)
+  saved = tab.stored(:local, "game")
+  for target in clicks { tab.click(target) }
+  expect tab.stored(:local, "game") == saved
+  expect standing(tab) == standing(open_tab("/")) and tab.count(css(".plan")) == 0
 }
 
 test "the page fits a phone, where a finger can plan a line" {
