@@ -31,6 +31,19 @@ test "the game outlasts a reload, and a save that can't be read starts a new one
   tab.store(:local, "game", "[nonsense")
   tab.reload()
   expect standing(tab)[0] == "1 of 30"
+  tab.click("Run the year")
+  expect standing(tab)[0] == "2 of 30" and tab.stored(:local, "game.unread") == "[nonsense"
+}
+
+test "a game goes on while it can't be saved, says so, and is saved whole once it can be" {
+  tab = open_after(years(2))
+  tab.set_storage_full(true)
+  for _ in 0..2 { tab.click("Run the year") }
+  expect standing(tab)[0] == "5 of 30" and tab.has_text(css("[role=alert]"), "couldn't be saved")
+  tab.set_storage_full(false)
+  tab.click("Run the year")
+  tab.reload()
+  expect standing(tab)[0] == "6 of 30"
 }
 
 test "Undo in a tab that missed a move doesn't erase that move" {

@@ -66,18 +66,23 @@ pub live can_undo = not @draft.is_empty() or not @saved.value.moves.is_empty()
 
 pub fn undo() {
   if @draft.pop() is not none { return }
-  @saved.change(it => _ = it.moves.pop())
-  catch_up()
+  var moves = copy @saved.value.moves
+  _ = moves.pop()
+  save(moves)
 }
 
 pub fn start_over() {
-  @saved.set(Saved {})
+  save([])
   @selection = none
-  catch_up()
 }
 
-fn record(move: Move) {
-  @saved.change(it => it.moves.push(move))
+fn record(move: Move) { save(@saved.value.moves + [move]) }
+
+// A tab that was frozen may have missed another's moves. The player's choice was then about a
+// company that's gone, so the tab only catches up.
+fn save(moves: List<Move>) {
+  seen = copy @saved.value.moves
+  @saved.change(it => if it.moves == seen { it.moves = copy moves })
   catch_up()
 }
 
