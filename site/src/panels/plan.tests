@@ -57,6 +57,14 @@ test "Undo brings back a plan's last order once it's left out, and doesn't take 
   expect tab.is_visible("Build for $1.8M") and standing(tab)[0] == "2 of 30"
 }
 
+test "Undo brings back a plan that was discarded, and doesn't take back a year" {
+  tab = open_after(years(1))
+  tab.click(spot("Alderby – Millbeck"))
+  tab.click("Discard")
+  tab.click("Undo")
+  expect standing(tab)[0] == "2 of 30" and tab.is_visible("Build for $1.8M")
+}
+
 test "taking down the only line is free, and leaves just the dam's upkeep" {
   tab = open_tab("/")
   tab.click(spot("Heron Dam – Alderby"))
