@@ -65,6 +65,28 @@ test "Undo brings back a plan that was discarded, and doesn't take back a year" 
   expect standing(tab)[0] == "2 of 30" and tab.is_visible("Build for $1.8M")
 }
 
+test "Undo takes back any one change to a plan, and nothing else" {
+  (selected, control) = each(
+    ("Alderby", "Add a diesel set"),
+    ("Heron Dam", "Remove a dam turbine"),
+    ("Heron Dam – Alderby", "Steel masts"),
+    ("Heron Dam – Alderby", "Take it down"),
+    ("Alderby", "Leave out: Timber poles, Alderby – Millbeck"),
+    ("Alderby", "Discard"),
+  )
+
+  tab = open_after(years(28))
+  for title in ["Alderby – Millbeck", "Alderby – Thornby", selected] {
+    tab.press_in(spot(title), "enter")
+  }
+
+  (orders, before) = (tab.texts(css(".orders li")), standing(tab))
+  tab.click(control)
+  expect tab.texts(css(".orders li")) != orders
+  tab.click("Undo")
+  expect tab.texts(css(".orders li")) == orders and standing(tab) == before
+}
+
 test "taking down the only line is free, and leaves just the dam's upkeep" {
   tab = open_tab("/")
   tab.click(spot("Heron Dam – Alderby"))
