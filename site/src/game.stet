@@ -18,9 +18,9 @@ live saved = storage.slot("game", Saved {}, on.outside_change: catch_up())
 pub live company = Company.after(@saved.value.moves)
 pub live outlook = Outlook(@company)
 
-// The draft has each order as it was given, for Undo, and the plan has only their net effect.
-var draft: List<Order> = []
-pub live plan = @company.works.orders_for(@company.works.after(@draft))
+// The draft has the orders of each step, for Undo, and the plan has only their net effect.
+var draft: List<List<Order>> = []
+pub live plan = @company.works.orders_for(@company.works.after(@draft.flat_map(step => step)))
 pub live preview = if @plan.is_empty() { none } else { some(Outlook.with_plan(@company, @plan)) }
 
 // These are what the map shows, which includes the plan.
@@ -46,10 +46,12 @@ pub fn pick_route(route: Route) {
 }
 
 pub fn propose(order: Order) {
-  if order != @works.reverting(order) { @draft.push(order) }
+  if order != @works.reverting(order) { @draft.push([order]) }
 }
 
-pub fn discard() { @draft = [] }
+pub fn discard() {
+  @draft.push(@plan.map(order => @company.works.reverting(order)))
+}
 
 pub fn build() { record(:build(@plan)) }
 
@@ -88,6 +90,6 @@ fn save(moves: List<Move>) {
 
 // Once the company has changed, a plan or a forecast that was made for the old one is dropped.
 fn catch_up() {
-  discard()
+  @draft = []
   look_at_present()
 }

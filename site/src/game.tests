@@ -8,8 +8,8 @@ import ./rules/valley { towns }
 
 with test_tabs
 
-// `past` has the company as it was before each move, and `draft` has each step of the open plan.
-type Session { tab: BrowserTab, past: List<Model>, now: Model, draft: List<Order> = [] }
+// `past` has the company as it was before each move, and `draft` has the plan after each step.
+type Session { tab: BrowserTab, past: List<Model>, now: Model, draft: List<List<Order>> = [] }
 
 fn Session.new(years_run: Size) -> Session {
   var session = Session {
@@ -23,7 +23,8 @@ fn Session.new(years_run: Size) -> Session {
   session
 }
 
-fn Session.planned(self) -> Model { @now.having(@draft) }
+fn Session.orders(self) -> List<Order> { @draft.last() else [] }
+fn Session.planned(self) -> Model { @now.having(@orders()) }
 fn Session.has_plan(self) -> Bool { @planned() != @now }
 
 fn Session.move_to(edit self, take next: Model) {
@@ -43,7 +44,7 @@ fn Session.order(edit self, order: Order) {
       // Picking an empty route plans timber poles, which is a step of its own for Undo.
       @tab.press_in(spot(route.from.title), "enter")
       @tab.press_in(spot(route.title()), "enter")
-      if planned.wires[Int(route)] is none { @draft.push(player.timber(route)) }
+      if planned.wires[Int(route)] is none { @draft.push(@orders() + [player.timber(route)]) }
       @tab.click(match (wire, @now.wires[Int(route)]) {
         (some(kind), _) => "{kind.title}"
         (none, some(_)) => "Take it down"
@@ -52,7 +53,7 @@ fn Session.order(edit self, order: Order) {
     }
   }
 
-  if @now.having(@draft + [order]) != @planned() { @draft.push(order) }
+  if @now.having(@orders() + [order]) != @planned() { @draft.push(@orders() + [order]) }
 }
 
 // Builds the plan if there's money for it, discards it if not, and runs the year if there's none.
@@ -61,13 +62,13 @@ fn Session.go_on(edit self) {
   if not @has_plan() {
     @tab.click("Run the year")
     @move_to(@now.after_years(1))
-  } else if @now.may_buy(@draft) {
+  } else if @now.may_buy(@orders()) {
     @tab.click(css(".plan .primary"))
     @move_to(@planned())
   } else {
     expect @tab.is_disabled(css(".plan .primary"))
     @tab.click("Discard")
-    @draft = []
+    @draft.push([])
   }
 }
 
