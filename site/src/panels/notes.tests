@@ -25,6 +25,12 @@ test "a shortage in a drought is blamed on the generators" {
   expect notes[2] == "As things stand, Heron Dam – Alderby will be full in year 8."
 }
 
+test "a town that's short of generators isn't told about a full line on another network" {
+  // No line reaches Saltmouth, which wants 12 MW and has one 2 MW set.
+  notes = notes_in(open_after([:build([timber(:alderby_kingsmead), :plant(:saltmouth, 1)])]))
+  expect notes.any(note => note.starts_with("You’re 10.0 MW short in Saltmouth. No spare power"))
+}
+
 test "a planned generator is flagged until a line leads from it to a town" {
   tab = open_after([])
   tab.click(spot("Gull Point"))
