@@ -1,0 +1,52 @@
+import random { Rng }
+import ./power/dispatch { dispatch }
+import ./power/grid { Grid, Line }
+import ./rules/company { Company }
+import ./rules/model { Model }
+import ./rules/report { Report }
+import ./rules/works { Order, Works }
+
+// A network that has grown from the dam, and a town with a diesel set, which it may not reach.
+fn drawn_company(edit rng: Rng) -> Company {
+  var orders: List<Order> = [:plant(valley.towns[rng.below(valley.towns.size)], 1)]
+  for _ in 0..rng.below(15) { orders.push(Model().having(orders).drawn_order(edit rng)) }
+
+  Company().supposing(orders)
+}
+
+// Tries each shortage's remedy: the lines are to blame just when stronger ones would deliver more.
+fn expect_true_causes(ahead: Outlook, flow: Flow) {
+  lines = flow.grid.lines.map(line => Line { ..line, limit: 100 * line.limit })
+  freed = dispatch(Grid { ..flow.grid, lines })
+  notes = shortage(ahead, flow)
+  for town in valley.towns {
+    named = notes.filter(note => note.text.contains(town.title))
+    expect named.size
+      == if ahead.works.reaches(town) and readings.is_short(flow, town) { 1 } else { 0 }
+    note = named.first() else continue
+
+    network = readings.network_of(flow, town)
+    gain = network.sum(place => readings.delivered(freed, place) - readings.delivered(flow, place))
+    if note.text.contains("add a generator") {
+      // A kilowatt or so is only rounding.
+      expect gain < 1100 and network.any(place => readings.is_short(freed, place))
+    } else {
+      expect gain > 0
+    }
+  }
+}
+
+test "a short town is told to add a generator just when stronger lines wouldn't help" (seed: u64) {
+  var rng = random.new(seed)
+  ahead = Outlook(drawn_company(edit rng))
+  for period in Period.all {
+    expect_true_causes(ahead, ahead.reports[rng.below(30)].flows.during(period))
+  }
+}
+
+test "even a few watts' shortage behind a full line is blamed on that line" {
+  // At 1,020 W each, these people want 880 W more than the line can bring from a 12 MW dam.
+  var census = report.first_census()
+  census[:alderby] = 7_844
+  expect_true_causes(Outlook(Company()), Report(Works(), census, 2).flows.evening)
+}
