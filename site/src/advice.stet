@@ -112,15 +112,20 @@ fn unconnected(flow: Flow) -> List<Note> {
 
 fn shortage(ahead: Outlook, flow: Flow) -> List<Note> {
   short = valley.towns.filter(town => ahead.works.reaches(town) and readings.is_short(flow, town))
+  held_back = short.filter(town => readings.has_spare_power(flow, town))
+  starved = short.filter(town => not held_back.has(town))
+  shortage_note(flow, held_back, "Power goes wherever the most of it can get through.")
+    + shortage_note(
+      flow,
+      starved,
+      "No spare power is connected there, so select a site and add a generator.",
+    )
+}
+
+fn shortage_note(flow: Flow, short: [Place], why: Str) -> List<Note> {
   if short.is_empty() { return [] }
 
   missing = short.sum(town => readings.demand(flow, town) - readings.delivered(flow, town))
-  why = if Place.all.any(place => readings.stranded(flow, place) > 0) {
-    "Power goes wherever the most of it can get through."
-  } else {
-    "No spare power is connected there, so select a site and add a generator."
-  }
-
   [Note { tone: :bad, text: "You’re {amount(missing)} short in {titles(short)}. {why}" }]
 }
 

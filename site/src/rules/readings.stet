@@ -41,6 +41,11 @@ pub fn is_full(flow: Flow, route: Route) -> Bool {
 pub fn is_short(flow: Flow, town: Place) -> Bool { delivered(flow, town) < demand(flow, town) }
 pub fn is_running(flow: Flow, place: Place) -> Bool { generated(flow, place) >= negligible }
 
+// Whether the generators on a place's network could make more, if the lines would carry it.
+pub fn has_spare_power(flow: Flow, place: Place) -> Bool {
+  network_of(flow, place).sum(other => capacity(flow, other) - generated(flow, other)) >= negligible
+}
+
 // As much of a generator's spare power as its network could use, to make up a shortage or to
 // relieve dearer generators.
 pub fn stranded(flow: Flow, place: Place) -> Int {
