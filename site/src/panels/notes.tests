@@ -31,6 +31,12 @@ test "a town that's short of generators isn't told about a full line on another 
   expect notes.any(note => note.starts_with("You’re 10.0 MW short in Saltmouth. No spare power"))
 }
 
+test "looking ahead past a drought still warns of a town's next shortage" {
+  tab = open_after([:build([timber(:heron_fold)])])
+  tab.type("Look ahead to year", "26")
+  expect notes_in(tab).has("As things stand, High Fold will go short in year 27.")
+}
+
 test "a planned generator is flagged until a line leads from it to a town" {
   tab = open_after([])
   tab.click(spot("Gull Point"))
