@@ -50,3 +50,13 @@ test "even a few watts' shortage behind a full line is blamed on that line" {
   census[:alderby] = 7_844
   expect_true_causes(Outlook(Company()), Report(Works(), census, 2).flows.evening)
 }
+
+test "the notes for a year ahead are the ones that the player gets when it comes" (seed: u64) {
+  var rng = random.new(seed)
+  var company = drawn_company(edit rng)
+  forecast = Outlook(company)
+  for _ in 0..rng.below(30) { _ = company.run_year() }
+
+  (year, period) = (company.year(), Period.all[rng.below(3)])
+  expect about_network(forecast, year, period) == about_network(Outlook(company), year, period)
+}
