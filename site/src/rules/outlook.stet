@@ -80,20 +80,21 @@ pub fn Outlook.in_year(self, year: Year) -> read Report {
 pub fn Outlook.ending(self) -> Record { @records[calendar.last_year - 1] }
 
 // The first year in which a line is full at some time of day.
-pub fn Outlook.year_full(self, route: Route) -> Year? {
+pub fn Outlook.year_full(self, route: Route, from: Year = 1) -> Year? {
   @first_year(
+    from,
     report => Period.all.any(period => readings.is_full(report.flows.during(period), route))
   )
 }
 
 // The first year in which a town that the company has reached isn't fully lit.
-pub fn Outlook.year_short(self, town: Place) -> Year? {
+pub fn Outlook.year_short(self, town: Place, from: Year = 1) -> Year? {
   if not @works.reaches(town) { return none }
-  @first_year(report => report.account(town)?.is_fully_lit() == false)
+  @first_year(from, report => report.account(town)?.is_fully_lit() == false)
 }
 
-fn Outlook.first_year(self, matches: fn(Report) -> Bool) -> Year? {
-  @reports.first_where(matches)?.year
+fn Outlook.first_year(self, from: Year, matches: fn(Report) -> Bool) -> Year? {
+  @reports.first_where(report => report.year >= from and matches(report))?.year
 }
 
 // An old line that a plan would fill sooner. `was` is none if it would otherwise never fill.
