@@ -1,5 +1,9 @@
 import test_tabs { BrowserTab, css }
 import ../player { open_after, open_overloaded, timber }
+import ../power/flow { Flow }
+import ../rules/company { Company }
+import ../rules/outlook { Outlook }
+import ../rules/works { Order }
 
 with test_tabs
 
@@ -10,6 +14,8 @@ fn drawn_sag(tab: BrowserTab, route: Route) -> F64 {
   ((numbers[3] - (numbers[1] + numbers[5]) / 2.0) / 2.0).round()
 }
 
+fn is_red(flow: Flow, route: Route) -> Bool { wire.strain(readings.load(flow, route)) == :full }
+
 test "a wire sags with its load, and turns red at its limit" {
   tab = open_overloaded()
   expect tab.texts(css(".network .tag.full")) == ["8.0"]
@@ -19,6 +25,16 @@ test "a wire sags with its load, and turns red at its limit" {
   tab.click("Night")
   expect tab.texts(css(".network .tag.easy")) == ["4.2", "3.2"]
   expect drawn_sag(tab, :heron_alderby) == 8.0
+}
+
+test "a wire that's a hair under its limit is red just when the rules call it full" {
+  plan: List<Order> = [
+    timber(:heron_thornby), timber(:alderby_thornby), :line(:alderby_kingsmead, some(:pylons)),
+    timber(:thornby_kingsmead),
+  ]
+  flow = Outlook.with_plan(Company(), plan).in_year(29).flows.evening
+  expect readings.carried(flow, :heron_alderby) == 7_999_200
+  expect is_red(flow, :heron_alderby) == readings.is_full(flow, :heron_alderby)
 }
 
 test "power divides round a loop by resistance" {
