@@ -1,6 +1,8 @@
 import test_tabs { BrowserTab, css }
 import ../player { open_after, open_overloaded, timber }
+import ../power/dispatch { dispatch }
 import ../power/flow { Flow }
+import ../power/grid { Grid, Junction }
 import ../rules/company { Company }
 import ../rules/outlook { Outlook }
 import ../rules/works { Order }
@@ -35,6 +37,18 @@ test "a wire that's a hair under its limit is red just when the rules call it fu
   flow = Outlook.with_plan(Company(), plan).in_year(29).flows.evening
   expect readings.carried(flow, :heron_alderby) == 7_999_200
   expect is_red(flow, :heron_alderby) == readings.is_full(flow, :heron_alderby)
+}
+
+type Headroom = Int where 0 <= it <= 10_000
+
+test "any kind of wire is red just when the rules call it full" (kind: Wire, headroom: Headroom) {
+  limit = kind.megawatts * 1_000_000
+  flow = dispatch(Grid {
+    junctions: [Junction { capacity: limit }, Junction { demand: limit - headroom }],
+    lines: [grid.Line { from: 0, to: 1, limit, ohms: 1.0 }],
+  })
+
+  expect is_red(flow, Route.all[0]) == readings.is_full(flow, Route.all[0])
 }
 
 test "power divides round a loop by resistance" {
