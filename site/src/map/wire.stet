@@ -1,6 +1,7 @@
 // A line of towers between two points, with a wire that sags as it nears its limit.
 import ../format
 import ../rules/catalog { Wire }
+import ../rules/readings
 import ./layout { Point }
 
 const spans = 3
@@ -10,7 +11,7 @@ pub type Strain = easy | strained | full
 
 // `load` is the share of the line's limit that's in use.
 pub fn strain(load: F64) -> Strain {
-  if load > 0.9999 { :full } else if load >= 0.75 { :strained } else { :easy }
+  if readings.is_full_load(load) { :full } else if load >= 0.75 { :strained } else { :easy }
 }
 
 // A wire heats by the square of its current, so most of the sag comes near the limit.

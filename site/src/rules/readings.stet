@@ -34,9 +34,10 @@ fn fraction(part: Int, whole: Int) -> F64 {
   if whole == 0 { 0.0 } else { F64(part) / F64(whole) }
 }
 
-pub fn is_full(flow: Flow, route: Route) -> Bool {
-  limit(flow, route) > 0 and carried(flow, route).abs() > limit(flow, route) - negligible
-}
+// Rounding can leave a full line a few watts under its limit.
+pub fn is_full_load(share: F64) -> Bool { share > 0.9999 }
+
+pub fn is_full(flow: Flow, route: Route) -> Bool { is_full_load(load(flow, route)) }
 
 pub fn is_short(flow: Flow, town: Place) -> Bool { delivered(flow, town) < demand(flow, town) }
 pub fn is_running(flow: Flow, place: Place) -> Bool { generated(flow, place) >= negligible }
