@@ -18,6 +18,12 @@ test "a planned line costs nothing until it's built" {
   expect tab.count(css(".power-line.planned")) == 0 and tab.is_enabled("Run the year")
 }
 
+test "the page says why the year can't be run while there's a plan" {
+  tab = open_tab("/")
+  tab.press_in(spot("Alderby – Millbeck"), "enter")
+  expect tab.screen().contains("Build or discard your plan")
+}
+
 test "a plan holds one order for each thing, however often the player changes it" {
   set_time_limit(120s)
   tab = open_tab("/")
