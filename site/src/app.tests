@@ -111,6 +111,14 @@ test "the keys work, but don't run a year past an open plan or behind a dialog" 
   expect standing(tab)[0] == "2 of 30"
 }
 
+test "nothing is tucked away in a tooltip, which only a mouse could open" {
+  tab = open_after(years(each(29, 30)))
+  for target in [spot("Alderby"), spot("Heron Dam – Alderby"), "Steel masts", "How it works"] {
+    if tab.count(target) > 0 { tab.press_in(target, "enter") }
+    expect tab.count(css("[title], svg title")) == 0
+  }
+}
+
 test "holding the keys for Undo takes back one year, and not the whole game" {
   tab = open_after(years(20))
   tab.key_down("ctrl")
