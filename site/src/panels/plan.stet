@@ -32,6 +32,7 @@ pub view Plan(preview: Outlook) {
       }
     </ul>
     <Effects before={game.outlook} after={preview}/>
+    <small class="muted">"Build or discard your plan before you run the year."</small>
     <footer>
       <button on.click={game.discard()}>"Discard"</button>
       <button class="primary" disabled={not @is_affordable} on.click={game.build()}>

@@ -47,7 +47,6 @@ pub view TopBar() {
       <button
         class="primary"
         disabled={not game.can_run_year}
-        title={if game.plan.is_empty() { none } else { "Build or discard your plan first." }}
         on.click={game.run_year()}
       >
         "Run the year"<Icon name={icons.step_forward}/>
