@@ -56,3 +56,18 @@ test "sales that a plan would lose are drawn as lost" {
   expect tab.texts(css(".orders span")) == ["Scrap 1 dam turbine, Heron Dam"]
   expect bar_height(tab, 1, "lost") == before and bar_height(tab, 1, "forecast") == 0.0
 }
+
+// Presses a year's bar, this far across it from 0 to 1, and returns the year that's then shown.
+fn press_bar(tab: BrowserTab, year: Int, across: F64) -> Text {
+  bar = tab.bounding_box(css("[data-year='{year}'] .bars"))
+  chart = tab.bounding_box(css(".chart"))
+  tab.point_at(css(".chart"), bar.x - chart.x + across * bar.width, chart.height / 2.0)
+  tab.pointer_down()
+  tab.pointer_up()
+  tab.value("Look ahead to year")
+}
+
+test "late in the game, pressing the side of the last year's bar shows that year" {
+  set_time_limit(120s)
+  expect press_bar(open_after(years(25)), 30, 0.1) == "30"
+}
