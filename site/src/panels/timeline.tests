@@ -71,3 +71,15 @@ test "late in the game, pressing the side of the last year's bar shows that year
   set_time_limit(120s)
   expect press_bar(open_after(years(25)), 30, 0.1) == "30"
 }
+
+test "either side of a bar shows its own year, at any width and with any years left" {
+  set_time_limit(120s)
+  first = each(1, 26)
+  tab = open_after(years(first - 1))
+  for width in [390, 1440] {
+    tab.resize(width, 1600)
+    for year in [first, (first + 30) / 2, 30] {
+      for across in [0.1, 0.9] { expect press_bar(tab, year, across) == "{year}" }
+    }
+  }
+}
