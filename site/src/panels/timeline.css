@@ -23,7 +23,11 @@
 .event { position: absolute; top: 0.15rem; left: calc(50% - 0.4rem); display: flex; align-items: center; gap: 0.2rem; white-space: nowrap; }
 
 /* The slider lies unseen over the years to come. */
-input { position: absolute; inset: 0 0 0 auto; width: calc(100% * var(--years) / 30); min-width: 0; height: 100%; margin: 0; opacity: 0; cursor: ew-resize; }
+input { position: absolute; inset: 0 0 0 auto; width: calc(100% * var(--years) / 30); min-width: 0; height: 100%; margin: 0; appearance: none; opacity: 0; cursor: ew-resize; }
+
+/* Its stops only line up with the bars if its thumb is just one year wide. */
+input::-webkit-slider-thumb { appearance: none; width: calc(100% / var(--years)); height: 1rem; }
+input::-moz-range-thumb { width: calc(100% / var(--years)); border: 0; }
 
 @media (width < 1200px) { .event-title { display: none; } }
 @media (width < 640px) { .year:not(:nth-child(5n)) .number { visibility: hidden; } }
