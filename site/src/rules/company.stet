@@ -61,7 +61,11 @@ pub fn Company.can_afford(self, price: Size) -> Bool { price == 0 or price <= @c
 
 pub fn Company.build(edit self, orders: [Order]) -> Bool {
   spec quoted = (old @works).price_of_all(orders)
-  spec is_allowed = old @records.size < 30 and orders.all(order => order.is_possible())
+  spec is_too_big = any order in orders {
+    order is :plant(place, units) and units > (place.plant?.most else 0)
+  }
+
+  spec is_allowed = old @records.size < 30 and not is_too_big
   claim result == (is_allowed and quoted <= max(0, old @cash))
   claim if result { @cash == old @cash - quoted } else { identical(self, old self) }
 
