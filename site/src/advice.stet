@@ -150,10 +150,12 @@ fn almanac(this_year: Year) -> List<Note> {
 
 fn next_trouble(ahead: Outlook, this_year: Year) -> List<Note> {
   lines = Route.all.filter_map(
-    route => ahead.year_full(route, from: this_year).map(year => (year, "{route.title()} will be full"))
+    route => ahead.year_full(route, from: this_year)
+      .map(year => (year, "{route.title()} will be full"))
   )
   towns = valley.towns.filter_map(
-    town => ahead.year_short(town, from: this_year).map(year => (year, "{town.title} will go short"))
+    town => ahead.year_short(town, from: this_year)
+      .map(year => (year, "{town.title} will go short"))
   )
   (year, trouble) =
     (towns + lines).filter(each => each.0 > this_year).min_by(each => each.0) else return []

@@ -44,11 +44,7 @@ pub view TopBar() {
       <button class="ghost" disabled={not game.can_undo} on.click={game.undo()}>
         <Icon name={icons.undo_2}/>"Undo"
       </button>
-      <button
-        class="primary"
-        disabled={not game.can_run_year}
-        on.click={game.run_year()}
-      >
+      <button class="primary" disabled={not game.can_run_year} on.click={game.run_year()}>
         "Run the year"<Icon name={icons.step_forward}/>
       </button>
     </div>

@@ -83,7 +83,7 @@ pub fn Outlook.ending(self) -> Record { @records[calendar.last_year - 1] }
 pub fn Outlook.year_full(self, route: Route, from: Year = 1) -> Year? {
   @first_year(
     from,
-    report => Period.all.any(period => readings.is_full(report.flows.during(period), route))
+    report => Period.all.any(period => readings.is_full(report.flows.during(period), route)),
   )
 }
 
