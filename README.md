@@ -37,10 +37,12 @@ These are proved, for every network and every company:
   rounded down. A town that's dark in the evening never grows, and no town shrinks.
 - A preview comes true. If the company buys the plan and then nothing more, every year's flows,
   bills and cash are exactly the preview's.
+- No control starts the game over until the player has said yes in a dialog.
 
 The proofs are about calls that return, so they don't rule out a panic. They take the tables of
 prices, places and routes as given. They don't cover the floating-point solver, and a network that
-delivered nothing would satisfy them. They also stop short of the page's state and views.
+delivered nothing would satisfy them. Apart from the last, they stop short of the page's state and
+views.
 
 So these are only tested:
 
@@ -53,11 +55,14 @@ So these are only tested:
 - That the page previews and buys the plan that the player made, and that Undo and a reload bring
   back the right company. Drawn games with upgrades and removals are compared with a plain model,
   both in the rules and through the page's controls.
+- That a held key counts once, and that a tab that missed another's moves doesn't save over them.
 - What the page shows, including stranded power, the goals and the engineer's notes. Page tests read
-  back its figures, tables, bars, sag and lit houses.
+  back its figures, tables, bars, sag and lit houses. On drawn companies, the advice on a shortage
+  is tried out, and the notes for a later year are compared with those given when it comes.
 
 A saved game is checked as it's read. One that can't be read starts a new game, and a move that the
-rules refuse is skipped.
+rules refuse is skipped. A plan isn't saved until it's built, so a reload or a move in another tab
+drops it. In a tab that missed another's moves, the next move only brings it up to date.
 
 ## Choices that the brief left open
 
@@ -71,13 +76,16 @@ rules refuse is skipped.
   rare: in 200,000 drawn networks, the most that it held back was about 10 kW.
 - Behind a full line, it may leave one town dark if more power then reaches the others. Otherwise, a
   shortage is shared out a quarter of each town's demand at a time, even if that costs up to 3 cents
-  a unit more.
+  a unit more. Towns take each quarter in the order of their bills, so in a deep shortage the last
+  get nothing. A town has no first call on its own diesel.
 - A town's people have light in proportion to how much of its evening demand is met, and it grows
   by 4% to 6% of those people each year.
 - Power is "stranded" if a generator has it to spare while its network is short or runs dearer ones.
+- A line counts as full within 0.01% of its limit.
 - A new wire costs its full price, whatever it replaces. Taking things down is free, with no refund.
   Losses can overdraw the company, which then can't buy anything.
 - Undo goes back through the plan, and then through purchases and years, all the way to the start.
+  Discarding a plan is one of its steps. There's no Redo.
 
 ## The code
 
