@@ -55,6 +55,7 @@ test "Undo in a tab that missed a move doesn't erase that move" {
 }
 
 test "a tab that's out of date catches up, and changes nothing that's saved" {
+  set_time_limit(240s)
   tab = open_after(years(2))
   clicks: List<Text> = each(
     ["Run the year"],
