@@ -1,4 +1,5 @@
 import random
+import ../player { timber }
 import ../power/best { expect_best }
 import ./readings
 
@@ -28,6 +29,35 @@ test "towns grow by how many of their people have light" {
   expect census.get(:alderby) == 2_520
   expect census.get(:kingsmead) == 7_100
   expect census.get(:saltmouth) == 12_000
+}
+
+fn kilowatts(flow: Flow, towns: [Place]) -> List<Int> {
+  towns.map(town => (readings.delivered(flow, town) + 500) / 1000)
+}
+
+// Three towns in a row, whose only power is the diesel at the far end.
+fn on_barley_end_diesel(sets: works.Units) -> Day {
+  first_year([
+    :plant(:heron_dam, 0),
+    timber(:alderby_kingsmead),
+    timber(:kingsmead_barley),
+    :plant(:barley_end, sets),
+  ]).flows
+}
+
+test "a town's diesel lights that town before any other" {
+  expect kilowatts(on_barley_end_diesel(1).evening, [:barley_end, :alderby, :kingsmead])
+    == [2000, 0, 0]
+  expect kilowatts(on_barley_end_diesel(1).day, [:barley_end]) == [1650]
+  expect kilowatts(on_barley_end_diesel(2).evening, [:barley_end]) == [2200]
+}
+
+test "a town's diesel stays idle while cheaper power can get through" {
+  flows = first_year([:plant(:alderby, 1)]).flows
+  for period in Period.all {
+    flow = flows.during(period)
+    expect readings.generated(flow, :alderby) == 0 and not readings.is_short(flow, :alderby)
+  }
 }
 
 // Walks out from the first junction of each island, and drops the voltage along every line by Ohm's
