@@ -33,6 +33,12 @@ pub type Flow {
   // No town gets more than it asked for.
   claim @delivered.size == @grid.junctions.size
   claim every i in 0..@delivered.size { 0 <= @delivered[i] <= @grid.junctions[i].demand }
+  // A town gets at least what its own generator can make, or its whole demand if that's less.
+  claim every i, here in @grid.junctions { @delivered[i] >= min(here.capacity, here.demand) }
+  // No town is short while more power leaves it than arrives.
+  claim every i, here in @grid.junctions {
+    @delivered[i] == here.demand or net_import(@grid.lines, @carried, i) >= 0
+  }
   // The power entering every junction equals the power leaving it.
   claim every i in 0..@delivered.size {
     @generated[i] + net_import(@grid.lines, @carried, i) == @delivered[i]
