@@ -25,6 +25,8 @@ These are proved, for every network and every company:
 - Each year is run on just the company's own lines and generators, for its own people, in that year.
   No line carries more than its wire is rated for, and a route with no wire carries nothing. No
   generator makes more than its rating or the weather allows, and no town gets more than it wants.
+- A town gets at least what its own diesel sets can make, or its whole demand if that's less, to the
+  watt and at every time of day. No town is short while more power leaves it than arrives.
 - Every town has exactly one bill, of $70 for each whole megawatt-hour that reached it in the year,
   and no power is delivered anywhere else. Sales are just those bills. Profit is sales, less fuel
   for what each generator made, less upkeep at 4% of the price of what the company owns.
@@ -77,7 +79,7 @@ drops it. In a tab that missed another's moves, the next move only brings it up 
 - Behind a full line, it may leave one town dark if more power then reaches the others. Otherwise, a
   shortage is shared out a quarter of each town's demand at a time, even if that costs up to 3 cents
   a unit more. Towns take each quarter in the order of their bills, so in a deep shortage the last
-  get nothing. A town has no first call on its own diesel.
+  get nothing.
 - A town's people have light in proportion to how much of its evening demand is met, and it grows
   by 4% to 6% of those people each year.
 - Power is "stranded" if a generator has it to spare while its network is short or runs dearer ones.

@@ -7,7 +7,8 @@ import ./grid { Grid }
 // The rule in README.md: a unit is delivered unless it would add more than this to the fuel bill.
 const most_for_a_unit = 100_000.0
 
-// Expects that no other way of running the network is worth more, in dollars an hour.
+// Expects that no other way of giving the towns what they're owed is worth more, in dollars an
+// hour.
 pub fn expect_best(flow: Flow) {
   var worth = 0.0, allowed = 0.002
   for i, here in flow.grid.junctions {
@@ -24,39 +25,55 @@ pub fn expect_best(flow: Flow) {
 }
 
 pub fn best_worth(grid: Grid) -> F64 {
-  var gains = List.filled(3 * grid.junctions.size, 0.0)
+  var gains = List.filled(unknowns_each * grid.junctions.size, 0.0)
   for i, here in grid.junctions {
     gains[made(i)] = -F64(here.cost)
-    gains[used(i)] = most_for_a_unit
+    gains[due(i)] = most_for_a_unit
+    gains[extra(i)] = most_for_a_unit
   }
 
+  owed = grid.junctions.map(here => Int(min(here.capacity, here.demand)))
   var worth = 0.0
-  for unknown, amount in solve(laws_of(grid), gains) { worth += gains[unknown] * amount }
+  for unknown, amount in solve(laws_of(grid, owed), [paying_dues(grid), gains]) {
+    worth += gains[unknown] * amount
+  }
 
   worth
 }
 
-// Each junction has three unknowns. None is negative, which is no hardship for the voltages, since
-// only their differences matter.
-fn made(junction: Int) -> Int { 3 * junction }
-fn used(junction: Int) -> Int { 3 * junction + 1 }
-fn volts(junction: Int) -> Int { 3 * junction + 2 }
+fn paying_dues(grid: Grid) -> List<F64> {
+  var gains = List.filled(unknowns_each * grid.junctions.size, 0.0)
+  for i in 0..grid.junctions.size { gains[due(i)] = 1000.0 }
+
+  gains
+}
+
+// A town uses what's due to it, and some extra. No unknown is negative, which is no hardship for
+// the voltages, since only their differences matter.
+const unknowns_each = 4
+
+fn made(junction: Int) -> Int { unknowns_each * junction }
+fn due(junction: Int) -> Int { unknowns_each * junction + 1 }
+fn extra(junction: Int) -> Int { unknowns_each * junction + 2 }
+fn volts(junction: Int) -> Int { unknowns_each * junction + 3 }
 
 // The weighted sum of the unknowns is at most `most`.
 type Row { weights: List<F64>, most: F64 }
 
-fn laws_of(grid: Grid) -> List<Row> {
-  width = 3 * grid.junctions.size
+fn laws_of(grid: Grid, owed: [Int]) -> List<Row> {
+  width = unknowns_each * grid.junctions.size
   var rows = List<Row>()
   var surpluses = List.filled(grid.junctions.size, List.filled(width, 0.0))
   highest_volts =
     grid.lines.filter(line => line.limit > 0).sum(line => line.ohms * F64(line.limit) / 1e6)
   for i, here in grid.junctions {
     rows.push(at_most(width, made(i), F64(here.capacity) / 1e6))
-    rows.push(at_most(width, used(i), F64(here.demand) / 1e6))
+    rows.push(at_most(width, due(i), F64(owed[i]) / 1e6))
+    rows.push(at_most(width, extra(i), F64(here.demand - owed[i]) / 1e6))
     rows.push(at_most(width, volts(i), highest_volts))
     surpluses[i][made(i)] = 1.0
-    surpluses[i][used(i)] = -1.0
+    surpluses[i][due(i)] = -1.0
+    surpluses[i][extra(i)] = -1.0
   }
 
   for line in grid.lines {
@@ -82,21 +99,16 @@ fn either_way(weights: [F64], most: F64) -> List<Row> {
   [Row { weights, most }, Row { weights: weights.map(weight => -weight), most }]
 }
 
-// The unknowns that gain the most. Each row also has an unknown for its slack, and each step swaps
-// one that's idle at zero for one that's active.
-fn solve(take rows: List<Row>, gains: [F64]) -> List<F64> {
-  var goal = Row { weights: gains, most: 0.0 }
-  var idle: List<Int> = List.filled_by(gains.size, i => i)
-  var active: List<Int> = List.filled_by(rows.size, i => gains.size + i)
+// The unknowns that gain the most by the first aim, and among those, by the next. Each row also has
+// an unknown for its slack, and each step swaps one that's idle at zero for one that's active.
+fn solve(take rows: List<Row>, aims: [List<F64>]) -> List<F64> {
+  width = aims[0].size
+  var goals = aims.map(gains => Row { weights: gains, most: 0.0 })
+  var idle: List<Int> = List.filled_by(width, i => i)
+  var active: List<Int> = List.filled_by(rows.size, i => width + i)
   for _ in 0..10_000 {
-    var column = 0
-    for i, gain in goal.weights {
-      if gain > goal.weights[column] { column = i }
-    }
-
-    if goal.weights[column] < 1e-6 {
-      return List.filled_by(gains.size, i => active.find(i).map(at => rows[at].most) else 0.0)
-    }
+    column = most_gainful(goals)
+      else return List.filled_by(width, i => active.find(i).map(at => rows[at].most) else 0.0)
 
     at = tightest(rows, column)
     scale = replace(edit rows[at].weights[column], 1.0)
@@ -106,12 +118,28 @@ fn solve(take rows: List<Row>, gains: [F64]) -> List<F64> {
     }
 
     for edit row in rows { row.eliminate(column, solved) }
-    goal.eliminate(column, solved)
+    for edit goal in goals { goal.eliminate(column, solved) }
     rows[at] = solved
     (idle[column], active[at]) = (active[at], idle[column])
   }
 
   panic("the model is going round in circles")
+}
+
+// The column that does most for the first goal that can still gain, at no cost to those before it.
+fn most_gainful(goals: [Row]) -> Int? {
+  for rank, goal in goals {
+    var found: Int? = none, most = 1e-6
+    for i, gain in goal.weights {
+      if gain > most and goals[..rank].all(earlier => earlier.weights[i] > -1e-6) {
+        (found, most) = (i, gain)
+      }
+    }
+
+    if found is not none { return found }
+  }
+
+  none
 }
 
 // The row that first stops a column from growing. Each gets a hair more room, so that a tie goes to

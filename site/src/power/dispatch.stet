@@ -1,5 +1,6 @@
-// Decides how hard each generator runs. It gets the most from the worth of what's delivered, less
-// the fuel. So cheaper generators run first, and are cut back when a line would overload.
+// Decides how hard each generator runs. Once every town has what it's owed, it gets the most from
+// the worth of what's delivered, less the fuel. So cheaper generators run first, and are cut back
+// when a line would overload.
 import ./circuit { Circuit }
 import ./flow { Flow, Target }
 import ./grid { Grid, to_megawatts }
@@ -44,23 +45,26 @@ fn cheapest_target(grid: Grid) -> Target {
     totals[bid.junction] += amounts[i]
   }
 
-  Target {
-    generated,
-    delivered,
-    carried: limits.map(limit => weighted_sum(limit.weights, amounts)),
-  }
+  Target { generated, delivered, carried: limits.map(limit => limit.sum(amounts)) }
 }
 
 fn bids_of(grid: Grid) -> List<Bid> {
   var bids = List<Bid>()
   for junction, here in grid.junctions {
     handicap = junction_preference * F64(junction)
-    output = Choice { most: to_megawatts(here.capacity), gain: -F64(here.cost) - handicap }
+    own = to_megawatts(here.own_supply())
+    output = Choice {
+      start: own,
+      most: to_megawatts(here.capacity),
+      gain: -F64(here.cost) - handicap,
+    }
+
     bids.push(Bid { junction, sign: 1.0, choice: output })
     for slice in 0..slices {
       most = to_megawatts(here.demand) / F64(slices)
       gain = worth_of_light - slice_preference * F64(slice) - handicap
-      bids.push(Bid { junction, sign: -1.0, choice: Choice { most, gain } })
+      least = (own - most * F64(slice)).clamp(0.0, most)
+      bids.push(Bid { junction, sign: -1.0, choice: Choice { least, start: least, most, gain } })
     }
   }
 
@@ -80,11 +84,4 @@ fn balances(circuit: Circuit, bids: [Bid]) -> List<Constraint> {
   }
 
   constraints
-}
-
-fn weighted_sum(weights: [F64], amounts: [F64]) -> F64 {
-  var sum = 0.0
-  for i, weight in weights { sum += weight * amounts[i] }
-
-  sum
 }

@@ -198,8 +198,10 @@ test "where no line is full, every watt is used, and a shortage is shared by qua
   expect delivered.sum()
     == min(spots.sum(spot => spot.capacity), spots.sum(spot => spot.demand)) * megawatt
 
-  // No town starts on a quarter of its demand until every town has all the earlier ones.
+  // Beyond what it could make itself, no town starts on a quarter of its demand until every town
+  // has all the earlier ones.
   for i, one in grid.junctions {
+    if delivered[i] == min(one.capacity, one.demand) { continue }
     for quarters in 1..4 {
       if 4 * delivered[i] <= quarters * one.demand { continue }
       for j, other in grid.junctions { expect 4 * delivered[j] >= quarters * other.demand }

@@ -1,6 +1,6 @@
-// Where the power goes, in whole watts. A Flow starts with everything off, and only ever changes by
-// carrying some watts all the way from a generator to a town. So it balances at every junction and
-// keeps every limit, whatever the floating-point solver asked for.
+// Where the power goes, in whole watts. A Flow starts with each town on its own generator, and only
+// ever changes by carrying some watts all the way from a generator to a town. So it balances at
+// every junction and keeps every limit, whatever the floating-point solver asked for.
 import ./grid { Grid, Line, megawatt }
 
 // What a solver would like, in megawatts: for each junction, for each junction and for each line.
@@ -35,30 +35,36 @@ pub type Flow {
   claim every i in 0..@delivered.size { 0 <= @delivered[i] <= @grid.junctions[i].demand }
   // A town gets at least what its own generator can make, or its whole demand if that's less.
   claim every i, here in @grid.junctions { @delivered[i] >= min(here.capacity, here.demand) }
-  // No town is short while more power leaves it than arrives.
-  claim every i, here in @grid.junctions {
-    @delivered[i] == here.demand or net_import(@grid.lines, @carried, i) >= 0
-  }
   // The power entering every junction equals the power leaving it.
   claim every i in 0..@delivered.size {
     @generated[i] + net_import(@grid.lines, @carried, i) == @delivered[i]
   }
+  // No town is short while more power leaves it than arrives.
+  claim every i, here in @grid.junctions {
+    @delivered[i] == here.demand or net_import(@grid.lines, @carried, i) >= 0
+  }
 
-// The Flow that follows `target`. If the target balances and keeps the limits, this is within a few
-// watts of it, and a town that it supplies in full isn't a single watt short.
+// The Flow that follows `target`. If the target keeps a Flow's rules, this is within a few watts of
+// it, and a town that it supplies in full isn't a single watt short.
 pub fn Flow.toward(grid: Grid, target: Target) -> Flow {
   claim identical(result.grid, grid)
 
   count = grid.junctions.size
-  var supply = Supply { generated: List.filled(count, 0), carried: List.filled(grid.lines.size, 0) }
-  var delivered = List.filled(count, 0)
+  var delivered = grid.junctions.map(here => Int(here.own_supply()))
+  var supply = Supply { generated: delivered, carried: List.filled(grid.lines.size, 0) }
   for town in 0..count {
     wanted = watts_below(target.delivered[town], grid.junctions[town].demand)
-    while delivered[town] < wanted {
+    output = watts_above(target.generated[town], grid.junctions[town].capacity)
+    while delivered[town] < wanted or supply.generated[town] > output {
+      missing = max(0, wanted - delivered[town])
+      excess = max(0, supply.generated[town] - output)
       var visited = List.filled(count, false)
-      watts = supply.fetch(grid, target, town, wanted - delivered[town], edit visited)
-      delivered[town] += watts
+      watts = supply.fetch(grid, target, town, missing + excess, edit visited)
       if watts == 0 { break }
+
+      // Once the town has what it should, any more takes over from its own generator.
+      delivered[town] += min(watts, missing)
+      supply.generated[town] -= max(0, watts - missing)
     }
   }
 
@@ -82,6 +88,7 @@ fn Supply.fetch(
   claim 0 <= result <= wanted
   claim if result == 0 { identical(self, old self) }
   claim is_within_limits(grid, @generated, @carried)
+  claim every i in 0..grid.junctions.size { @generated[i] >= (old @generated)[i] }
   claim every i in 0..grid.junctions.size {
     @generated[i] + net_import(grid.lines, @carried, i)
       == (old @generated)[i]

@@ -6,6 +6,9 @@ pub const megawatt = 1_000_000
 // A junction may have a generator, a town, both or neither. `cost` is in dollars for each MWh.
 pub data Junction { capacity: Size = 0, cost: Size = 0, demand: Size = 0 }
 
+// What a town can get from its own generator, with no help from any line.
+pub fn Junction.own_supply(self) -> Size { min(@capacity, @demand) }
+
 // A line's flow is positive when it runs from `from` to `to`, which are positions of junctions.
 pub data Line { from: Size, to: Size, limit: Size, ohms: F64 }
 

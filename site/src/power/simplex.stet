@@ -1,10 +1,17 @@
 // A small linear-program solver: the simplex method, with bounds on every variable.
 
-// An amount to choose, from zero to `most`, of which each unit is worth `gain`.
-pub data Choice { most: F64, gain: F64 }
+// An amount to choose, from `least` to `most`, of which each unit is worth `gain`.
+pub data Choice { least: F64 = 0.0, start: F64 = 0.0, most: F64, gain: F64 }
 
 // The weighted sum of the choices has to stay between -limit and limit.
 pub data Constraint { weights: List<F64>, limit: F64 }
+
+pub fn Constraint.sum(self, amounts: [F64]) -> F64 {
+  var sum = 0.0
+  for i, weight in @weights { sum += weight * amounts[i] }
+
+  sum
+}
 
 const least_gain = 1e-6
 const least_weight = 1e-9
@@ -14,8 +21,8 @@ const tie = 1e-11
 // limit is in case rounding makes it, and the answer then still meets every constraint.
 const most_steps = 5000
 
-// Returns the amounts that gain the most. Choosing nothing always meets the constraints, so the
-// search starts there.
+// Returns the amounts that gain the most. The search begins with each choice at its `start`, and
+// those have to meet the constraints.
 pub fn maximize(choices: [Choice], constraints: [Constraint]) -> List<F64> {
   var tableau = Tableau(choices, constraints)
   for _ in 0..most_steps {
@@ -32,14 +39,14 @@ pub fn maximize(choices: [Choice], constraints: [Constraint]) -> List<F64> {
 }
 
 // A choice, or the sum of a constraint.
-type Variable { id: Int, low: F64, high: F64, value: F64 = 0.0 }
+type Variable { id: Int, low: F64, high: F64, value: F64 }
 
 fn Variable.room(self, direction: F64) -> F64 {
   max(0.0, if direction > 0.0 { @high - @value } else { @value - @low })
 }
 
-// The variables in `columns` rest on a bound. When one of them moves, those in `rows` follow it by
-// their `weights`, and the total changes by its entry in `gains`.
+// The variables in `columns` rest on a bound, or at their start. When one of them moves, those in
+// `rows` follow it by their `weights`, and the total changes by its entry in `gains`.
 type Tableau {
   columns: List<Variable>,
   rows: List<Variable>,
@@ -48,10 +55,14 @@ type Tableau {
 }
 
 fn Tableau.new(choices: [Choice], constraints: [Constraint]) -> Tableau {
+  start = choices.map(choice => choice.start)
   Tableau {
-    columns: List.filled_by(choices.size, id => Variable { id, low: 0.0, high: choices[id].most }),
+    columns: List.filled_by(choices.size, id => {
+      Variable { id, low: choices[id].least, high: choices[id].most, value: start[id] }
+    }),
     rows: List.filled_by(constraints.size, i => {
-      Variable { id: choices.size + i, low: -constraints[i].limit, high: constraints[i].limit }
+      row = constraints[i]
+      Variable { id: choices.size + i, low: -row.limit, high: row.limit, value: row.sum(start) }
     }),
     weights: constraints.map(constraint => constraint.weights),
     gains: choices.map(choice => choice.gain),
