@@ -1,6 +1,7 @@
 import random
-import ../player { timber }
+import ../player { timber, years }
 import ../power/best { expect_best }
+import ./company { Company, Move }
 import ./readings
 
 fn first_year(orders: [works.Order]) -> Report { Report(Works().after(orders), first_census(), 1) }
@@ -58,6 +59,47 @@ test "a town's diesel stays idle while cheaper power can get through" {
     flow = flows.during(period)
     expect readings.generated(flow, :alderby) == 0 and not readings.is_short(flow, :alderby)
   }
+}
+
+test "the other towns get equal fractions of whatever a town's diesel has to spare" {
+  expect kilowatts(on_barley_end_diesel(1).day, [:alderby, :kingsmead]) == [89, 261]
+  expect kilowatts(on_barley_end_diesel(2).evening, [:alderby, :kingsmead]) == [460, 1340]
+}
+
+fn evening_after(moves: [Move]) -> Flow {
+  var company = Company.after(moves)
+  company.run_year().flows.evening
+}
+
+test "a town that power passes through gets its quarter, though less is delivered in all" {
+  flow = evening_after([
+    :build([
+      timber(:alderby_kingsmead), timber(:heron_fold), timber(:fold_millbeck),
+      timber(:millbeck_crossways), timber(:crossways_saltmouth),
+    ]),
+    :run_year,
+    :run_year,
+    :run_year,
+    :build([:plant(:heron_dam, 2), timber(:heron_thornby)]),
+    :run_year,
+    :build([timber(:millbeck_kingsmead), timber(:thornby_kingsmead)]),
+  ])
+
+  expect kilowatts(flow, [:alderby]) == [724]
+  expect (readings.demand(flow, :alderby) + 500) / 1000 == 2894
+  expect (readings.generated(flow, :heron_dam) + 500) / 1000 == 21_589
+}
+
+test "when a line can't bring each town a quarter, all get the same fraction, smelter included" {
+  lines = [timber(:alderby_kingsmead), timber(:alderby_millbeck), timber(:millbeck_slatewell)]
+  flow = evening_after(years(14) + [Move.build(lines)])
+  expect readings.carried(flow, :heron_alderby) == 8 * megawatt
+  expect kilowatts(flow, [:alderby, :millbeck, :slatewell, :kingsmead]) == [1279, 809, 4024, 1888]
+}
+
+test "beyond what they're owed, towns take each quarter in the order of their bills" {
+  flow = first_year([timber(:alderby_kingsmead)]).flows.evening
+  expect kilowatts(flow, [:alderby, :kingsmead]) == [2400, 5600]
 }
 
 // Walks out from the first junction of each island, and drops the voltage along every line by Ohm's
