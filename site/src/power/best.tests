@@ -7,6 +7,42 @@ import ./grid { Grid }
 // The rule in README.md: a unit is delivered unless it would add more than this to the fuel bill.
 const most_for_a_unit = 100_000.0
 
+// Expects every town to get what it's owed, but for rounding to whole watts.
+pub fn expect_fair(flow: Flow) {
+  for i, watts in owed_in(flow.grid) { expect flow.delivered[i] >= watts - 1 }
+}
+
+// A town is owed what it could make itself, or its network's fraction of its demand if that's more.
+// The fraction is the largest that all the network's towns can get at once, up to a quarter.
+pub fn owed_in(grid: Grid) -> List<Int> {
+  width = unknowns_each * grid.junctions.size
+  own = grid.junctions.map(here => Int(min(here.capacity, here.demand)))
+  var rows = laws_of(grid, own), gains = List.filled(width, 0.0)
+  for i, here in grid.junctions {
+    var shortfall = List.filled(width, 0.0)
+    shortfall[fraction(i)] = F64(here.demand) / 1e6
+    shortfall[due(i)] = -1.0
+    shortfall[extra(i)] = -1.0
+    rows += [Row { weights: shortfall, most: 0.0 }, at_most(width, fraction(i), 0.25)]
+    gains[fraction(i)] = 1000.0
+  }
+
+  // The two ends of a line are on one network, so they have the same fraction.
+  for line in grid.lines {
+    if line.limit == 0 { continue }
+    var difference = List.filled(width, 0.0)
+    difference[fraction(line.from)] += 1.0
+    difference[fraction(line.to)] -= 1.0
+    rows += either_way(difference, 0.0)
+  }
+
+  amounts = solve(rows, [paying_dues(grid), gains])
+  List.filled_by(own.size, i => {
+    watts = amounts[fraction(i)] * F64(grid.junctions[i].demand)
+    max(own[i], watts.round().to_int() else panic("the model has lost its numbers"))
+  })
+}
+
 // Expects that no other way of giving the towns what they're owed is worth more, in dollars an
 // hour.
 pub fn expect_best(flow: Flow) {
@@ -50,12 +86,13 @@ fn paying_dues(grid: Grid) -> List<F64> {
 
 // A town uses what's due to it, and some extra. No unknown is negative, which is no hardship for
 // the voltages, since only their differences matter.
-const unknowns_each = 4
+const unknowns_each = 5
 
 fn made(junction: Int) -> Int { unknowns_each * junction }
 fn due(junction: Int) -> Int { unknowns_each * junction + 1 }
 fn extra(junction: Int) -> Int { unknowns_each * junction + 2 }
 fn volts(junction: Int) -> Int { unknowns_each * junction + 3 }
+fn fraction(junction: Int) -> Int { unknowns_each * junction + 4 }
 
 // The weighted sum of the unknowns is at most `most`.
 type Row { weights: List<F64>, most: F64 }

@@ -1,4 +1,4 @@
-import ./best { best_worth, expect_best }
+import ./best { best_worth, expect_best, expect_fair }
 import ./grid { Junction, Line, megawatt }
 
 fn plant(megawatts: Size, cost: Size) -> Junction {
@@ -207,6 +207,10 @@ test "where no line is full, every watt is used, and a shortage is shared by qua
       for j, other in grid.junctions { expect 4 * delivered[j] >= quarters * other.demand }
     }
   }
+}
+
+test "every town gets its network's fraction" (spots: [Spot; 5], links: [Link; 10]) {
+  expect_fair(dispatch(grid_of(spots, links)))
 }
 
 test "no way of running a network beats its dispatch" (spots: [Spot; 5], links: [Link; 10]) {

@@ -1,6 +1,6 @@
 import random
 import ../player { timber, years }
-import ../power/best { expect_best }
+import ../power/best { expect_best, expect_fair }
 import ./company { Company, Move }
 import ./readings
 
@@ -165,6 +165,26 @@ fn drawn_valley(edit rng: random.Rng) -> Grid {
   }
 
   grid_for(Works().after(orders), census, year, Period.all[rng.below(3)])
+}
+
+test "every town in the valley gets its network's fraction" (seed: u64) {
+  var rng = random.new(seed)
+  for _ in 0..10 { expect_fair(dispatch(drawn_valley(edit rng))) }
+}
+
+test "a town is only dark if its network has no power but what other towns need themselves" (
+  seed: u64,
+) {
+  var rng = random.new(seed)
+  for _ in 0..10 {
+    flow = dispatch(drawn_valley(edit rng))
+    for town in valley.towns {
+      if readings.delivered(flow, town) > 0 { continue }
+      spare = readings.network_of(flow, town)
+        .sum(place => max(0, readings.capacity(flow, place) - readings.demand(flow, place)))
+      expect spare < 1000
+    }
+  }
 }
 
 test "no way of running a network in the valley beats its dispatch" (seed: u64) {
