@@ -42,17 +42,20 @@ These are proved, for every network and every company:
 - No control starts the game over until the player has said yes in a dialog.
 
 The proofs are about calls that return, so they don't rule out a panic. They take the tables of
-prices, places and routes as given. They don't cover the floating-point solver, and a network that
-delivered nothing would satisfy them. Apart from the last, they stop short of the page's state and
-views.
+prices, places and routes as given. They don't cover the floating-point solver, and a network whose
+lines carried nothing would satisfy them. Apart from the last, they stop short of the page's state
+and views.
 
 So these are only tested:
 
 - Current divides by resistance. Generated networks are compared with a separate slow model, and
   checked against Ohm's law.
-- Cheaper generators run first, and are cut back only for a full line. The whole dispatch is
-  compared with the best one by the rule below, which a separate solver finds, on small networks and
-  on drawn valleys. Other tests try each side of that rule's $100,000, and how a shortage is shared.
+- Every town gets at least its network's fraction of its demand, as set out below. A separate solver
+  works out what each is owed, on small networks and on drawn valleys. Another test checks that a
+  town is only dark when its network has no power beyond the diesel that other towns need.
+- Cheaper generators run first, even before a town's own diesel, and are cut back only for a full
+  line. The whole dispatch is compared with the best one by the rules below, which that solver
+  finds. Other tests try each side of the $100,000 rule, and how a shortage is shared.
 - How much a town wants, and how the hour and the year's events change output and the price of fuel.
 - That the page previews and buys the plan that the player made, and that Undo and a reload bring
   back the right company. Drawn games with upgrades and removals are compared with a plain model,
@@ -72,14 +75,19 @@ drops it. In a tab that missed another's moves, the next move only brings it up 
   resistance as each line's weight.
 - Each year is 365 alike days, of a day, an evening and a night. Droughts and other events come in
   fixed years, so there's no luck in it.
-- The company counts each unit (MWh) that it delivers as worth $100,000, and gets the most from that
-  worth less its fuel. So it runs diesel at a loss to keep lights on, and delivers all that it can
-  unless a further unit would add over $100,000 to the fuel bill. That takes a full line, and is
-  rare: in 200,000 drawn networks, the most that it held back was about 10 kW.
-- Behind a full line, it may leave one town dark if more power then reaches the others. Otherwise, a
-  shortage is shared out a quarter of each town's demand at a time, even if that costs up to 3 cents
-  a unit more. Towns take each quarter in the order of their bills, so in a deep shortage the last
-  get nothing.
+- By day, evening and night, a town is owed what its own diesel sets can make, up to its demand, or
+  its network's fraction of its demand if that's more. The fraction is a quarter, or if the lines and
+  generators can't manage that, the largest that all the network's towns can get at once. The
+  smelter is part of Slatewell's demand. What's owed is delivered even if less then gets through in
+  all, or the fuel costs more. The sets needn't run if cheaper power can get there.
+- Beyond that, the company counts each unit (MWh) that it delivers as worth $100,000, and gets the
+  most from that worth less its fuel. So it runs diesel at a loss to keep lights on, and delivers
+  all that it can unless a further unit would add over $100,000 to the fuel bill. That takes a full
+  line, and is rare.
+- Behind a full line, it may hold one town to what it's owed if more power then reaches the others.
+  Otherwise, a shortage is shared out a quarter of each town's demand at a time, even if that costs
+  up to 3 cents a unit more. Towns take each quarter in the order of their bills, and what they're
+  owed counts toward their quarters.
 - A town's people have light in proportion to how much of its evening demand is met, and it grows
   by 4% to 6% of those people each year.
 - Power is "stranded" if a generator has it to spare while its network is short or runs dearer ones.

@@ -3,9 +3,8 @@ import ../player { open_after, open_overloaded, timber }
 import ../power/dispatch { dispatch }
 import ../power/flow { Flow }
 import ../power/grid { Grid, Junction }
-import ../rules/company { Company }
-import ../rules/outlook { Outlook }
-import ../rules/works { Order }
+import ../rules/report { Report }
+import ../rules/works { Works }
 
 with test_tabs
 
@@ -30,11 +29,10 @@ test "a wire sags with its load, and turns red at its limit" {
 }
 
 test "a wire that's a hair under its limit is red just when the rules call it full" {
-  plan: List<Order> = [
-    timber(:heron_thornby), timber(:alderby_thornby), :line(:alderby_kingsmead, some(:pylons)),
-    timber(:thornby_kingsmead),
-  ]
-  flow = Outlook.with_plan(Company(), plan).in_year(29).flows.evening
+  // In year 6, these people want 1,100 W each.
+  var census = report.first_census()
+  census[:alderby] = 7_272
+  flow = Report(Works(), census, 6).flows.evening
   expect readings.carried(flow, :heron_alderby) == 7_999_200
   expect is_red(flow, :heron_alderby) == readings.is_full(flow, :heron_alderby)
 }

@@ -1,11 +1,15 @@
 // A slow model of the best dispatch, which shares no code with the real one. That works from each
 // line's share of each bid. Here every junction's voltage is an unknown, Ohm's and Kirchhoff's laws
 // are written out as rows, and the textbook simplex method solves the lot.
+import random
 import ./flow { Flow }
 import ./grid { Grid }
 
 // The rule in README.md: a unit is delivered unless it would add more than this to the fuel bill.
 const most_for_a_unit = 100_000.0
+
+// The gain of an aim that isn't in dollars. It's large so that slow progress isn't taken for noise.
+const priority = 1000.0
 
 // Expects every town to get what it's owed, but for rounding to whole watts.
 pub fn expect_fair(flow: Flow) {
@@ -24,7 +28,7 @@ pub fn owed_in(grid: Grid) -> List<Int> {
     shortfall[due(i)] = -1.0
     shortfall[extra(i)] = -1.0
     rows += [Row { weights: shortfall, most: 0.0 }, at_most(width, fraction(i), 0.25)]
-    gains[fraction(i)] = 1000.0
+    gains[fraction(i)] = priority
   }
 
   // The two ends of a line are on one network, so they have the same fraction.
@@ -57,10 +61,16 @@ pub fn expect_best(flow: Flow) {
     allowed += 0.03 * (F64(here.demand) / 1e6 - delivered) + 0.003 * delivered
   }
 
-  expect (best_worth(flow.grid) - worth).abs() < allowed
+  // Behind a full line, the watt that rounding takes off what a town is owed can be worth a lot.
+  var owed = owed_in(flow.grid)
+  for i, watts in flow.delivered {
+    if watts == owed[i] - 1 { owed[i] = watts }
+  }
+
+  expect (best_worth(flow.grid, owed) - worth).abs() < allowed
 }
 
-pub fn best_worth(grid: Grid) -> F64 {
+pub fn best_worth(grid: Grid, owed: [Int]) -> F64 {
   var gains = List.filled(unknowns_each * grid.junctions.size, 0.0)
   for i, here in grid.junctions {
     gains[made(i)] = -F64(here.cost)
@@ -68,7 +78,6 @@ pub fn best_worth(grid: Grid) -> F64 {
     gains[extra(i)] = most_for_a_unit
   }
 
-  owed = grid.junctions.map(here => Int(min(here.capacity, here.demand)))
   var worth = 0.0
   for unknown, amount in solve(laws_of(grid, owed), [paying_dues(grid), gains]) {
     worth += gains[unknown] * amount
@@ -79,7 +88,7 @@ pub fn best_worth(grid: Grid) -> F64 {
 
 fn paying_dues(grid: Grid) -> List<F64> {
   var gains = List.filled(unknowns_each * grid.junctions.size, 0.0)
-  for i in 0..grid.junctions.size { gains[due(i)] = 1000.0 }
+  for i in 0..grid.junctions.size { gains[due(i)] = priority }
 
   gains
 }
@@ -141,11 +150,30 @@ fn either_way(weights: [F64], most: F64) -> List<Row> {
 fn solve(take rows: List<Row>, aims: [List<F64>]) -> List<F64> {
   width = aims[0].size
   var goals = aims.map(gains => Row { weights: gains, most: 0.0 })
+  var rng = random.new(0)
   var idle: List<Int> = List.filled_by(width, i => i)
   var active: List<Int> = List.filled_by(rows.size, i => width + i)
-  for _ in 0..10_000 {
-    column = most_gainful(goals)
-      else return List.filled_by(width, i => active.find(i).map(at => rows[at].most) else 0.0)
+  for step in 0..10_000 {
+    var column = 0
+    for i, gain in goals[0].weights {
+      if gain > goals[0].weights[column] { column = i }
+    }
+
+    if goals[0].weights[column] < 1e-6 {
+      met = goals.remove(0)
+      if goals.is_empty() {
+        return List.filled_by(width, i => active.find(i).map(at => rows[at].most) else 0.0)
+      }
+
+      // From now on, no step may undo the goal that's been met.
+      active.push(width + rows.size)
+      rows.push(Row { weights: met.weights.map(gain => -gain / priority), most: 0.0 })
+      continue
+    }
+
+    // Always taking the best column can go round in a circle, which a random one breaks.
+    other = rng.below(width)
+    if step > 1000 and goals[0].weights[other] >= 1e-6 { column = other }
 
     at = tightest(rows, column)
     scale = replace(edit rows[at].weights[column], 1.0)
@@ -161,22 +189,6 @@ fn solve(take rows: List<Row>, aims: [List<F64>]) -> List<F64> {
   }
 
   panic("the model is going round in circles")
-}
-
-// The column that does most for the first goal that can still gain, at no cost to those before it.
-fn most_gainful(goals: [Row]) -> Int? {
-  for rank, goal in goals {
-    var found: Int? = none, most = 1e-6
-    for i, gain in goal.weights {
-      if gain > most and goals[..rank].all(earlier => earlier.weights[i] > -1e-6) {
-        (found, most) = (i, gain)
-      }
-    }
-
-    if found is not none { return found }
-  }
-
-  none
 }
 
 // The row that first stops a column from growing. Each gets a hair more room, so that a tie goes to

@@ -65,9 +65,9 @@ test "a shortage is shared, and an island with no generator stays dark" {
 
 // The town's 5 MW line takes slightly less of the diesel's output than of the free power, by the
 // `ohms` between the two. So swapping a unit for diesel delivers `ohms` of a unit more.
-fn squeezed(ohms: F64) -> Flow {
+fn squeezed(ohms: F64, wanted: Size = 20) -> Flow {
   dispatch(Grid {
-    junctions: [plant(50, 0), plant(50, 90), town(20)],
+    junctions: [plant(50, 0), plant(50, 90), town(wanted)],
     lines: [wire(0, 2, 5), wire(1, 2, 50), wire(0, 1, 50, ohms: ohms)],
   })
 }
@@ -79,14 +79,48 @@ test "a unit is delivered unless it would add over $100,000 to the fuel bill" {
   expect squeezed(0.0009).generated == [9_995_504, 0, 0]
 }
 
-test "behind a full line, one town goes dark if more then reaches another" {
+test "a unit that's owed is delivered whatever it adds to the fuel bill" {
+  expect squeezed(0.0009, wanted: 80).generated == [0, 10_004_500, 0]
+}
+
+test "behind a full line, one town is held to its quarter if more then reaches another" {
   // The 2 MW line gets two thirds of what the first town takes, and one third of the second's.
   flow = dispatch(Grid {
     junctions: [plant(50, 5), town(8), town(8)],
     lines: [wire(0, 1, 2), wire(0, 2, 50), wire(1, 2, 50)],
   })
 
-  expect flow.delivered == [0, 0, 6 * megawatt]
+  expect flow.delivered == [0, 2 * megawatt, 2 * megawatt]
+}
+
+test "each network has its own fraction" {
+  flow = dispatch(Grid {
+    junctions: [plant(1, 5), town(2), town(8), plant(2, 5), town(2), town(8), town(4)],
+    lines: [wire(0, 1, 20), wire(1, 2, 20), wire(3, 4, 20), wire(4, 5, 20), wire(5, 6, 0)],
+  })
+
+  expect in_megawatts(flow.delivered) == [0.0, 0.2, 0.8, 0.0, 0.4, 1.6, 0.0]
+}
+
+test "what a town is owed for its diesel counts toward its fraction" {
+  // The first town's own 1 MW is part of its fifth, and doesn't come on top.
+  flow = dispatch(Grid {
+    junctions: [plant(3, 5), Junction { ..plant(1, 90), demand: 10 * megawatt }, town(10)],
+    lines: [wire(0, 1, 20), wire(1, 2, 20)],
+  })
+
+  expect in_megawatts(flow.delivered) == [0.0, 2.0, 2.0]
+}
+
+test "a town gets more than the fraction if that makes room for another's" {
+  // The 1 MW line carries a third of the difference between what the two towns take. So the second
+  // can get 3 MW more than all that the first wants.
+  flow = dispatch(Grid {
+    junctions: [plant(50, 5), town(4), town(40)],
+    lines: [wire(0, 1, 50), wire(0, 2, 50), wire(1, 2, 1)],
+  })
+
+  expect in_megawatts(flow.delivered) == [0.0, 4.0, 7.0]
 }
 
 const count = 5
@@ -226,5 +260,5 @@ test "behind a full line, three generators may have to move at once" {
   }
 
   expect in_megawatts(dispatch(grid).generated) == [6.0, 0.0, 6.0, 0.0]
-  expect best_worth(grid).round_to(3) == F64(12 * 100_000 - 6 * 5 - 6 * 90)
+  expect best_worth(grid, best.owed_in(grid)).round_to(3) == F64(12 * 100_000 - 6 * 5 - 6 * 90)
 }

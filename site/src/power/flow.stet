@@ -153,7 +153,7 @@ fn carry(lines: [Line], edit carried: List<Int>, at: Size, watts: Int) {
 // towns. Both allow for this much error in the solver's arithmetic.
 const noise_in_watts = 0.01
 
-fn watts_below(megawatts: F64, most: Size) -> Int {
+pub fn watts_below(megawatts: F64, most: Size) -> Int {
   (megawatts * F64(megawatt) + noise_in_watts).floor().to_int_clamped(0, most)
 }
 

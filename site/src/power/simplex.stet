@@ -3,8 +3,9 @@
 // An amount to choose, from `least` to `most`, of which each unit is worth `gain`.
 pub data Choice { least: F64 = 0.0, start: F64 = 0.0, most: F64, gain: F64 }
 
-// The weighted sum of the choices has to stay between -limit and limit.
-pub data Constraint { weights: List<F64>, limit: F64 }
+// The weighted sum of the choices has to stay from `low` to `high`. Choices past the end of
+// `weights` don't count.
+pub data Constraint { weights: List<F64>, low: F64, high: F64 }
 
 pub fn Constraint.sum(self, amounts: [F64]) -> F64 {
   var sum = 0.0
@@ -62,9 +63,11 @@ fn Tableau.new(choices: [Choice], constraints: [Constraint]) -> Tableau {
     }),
     rows: List.filled_by(constraints.size, i => {
       row = constraints[i]
-      Variable { id: choices.size + i, low: -row.limit, high: row.limit, value: row.sum(start) }
+      Variable { id: choices.size + i, low: row.low, high: row.high, value: row.sum(start) }
     }),
-    weights: constraints.map(constraint => constraint.weights),
+    weights: constraints.map(
+      row => row.weights + List.filled(choices.size - row.weights.size, 0.0)
+    ),
     gains: choices.map(choice => choice.gain),
   }
 }
