@@ -114,12 +114,14 @@ fn shortage(ahead: Outlook, flow: Flow) -> List<Note> {
   short = valley.towns.filter(town => ahead.works.reaches(town) and readings.is_short(flow, town))
   held_back = short.filter(town => readings.has_spare_power(flow, town))
   starved = short.filter(town => not held_back.has(town))
-  shortage_note(flow, held_back, "Power goes wherever the most of it can get through.")
-    + shortage_note(
-      flow,
-      starved,
-      "No spare power is connected there, so select a site and add a generator.",
-    )
+  sharing =
+    "Each town is owed a quarter of its demand, or as near that as all can get, and never less"
+      + " than its own diesel could give it. The rest goes wherever the most can get through."
+  shortage_note(flow, held_back, sharing) + shortage_note(
+    flow,
+    starved,
+    "No spare power is connected there, so select a site and add a generator.",
+  )
 }
 
 fn shortage_note(flow: Flow, short: [Place], why: Str) -> List<Note> {

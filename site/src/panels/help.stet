@@ -28,6 +28,10 @@ pub view Help(on.close) {
           " Towns grow when they have light in the evening, which is when they use the most."
         </li>
         <li>
+          <b>"Share."</b>
+          " In a shortage, a town has first call on its own diesel. Every town on a network gets at least a quarter of its demand, or else the largest fraction that all can get at once. Within those rules, cheaper power is used first."
+        </li>
+        <li>
           <b>"Watch the wires."</b>
           " They sag as they fill, and turn red when full. Their tags are in megawatts."
         </li>

@@ -14,3 +14,13 @@ test "the lesson's pylons cut the town's supply, as its words say" {
   tab.click("Back to the valley")
   expect tab.count(css(".lesson")) == 0
 }
+
+test "the help gives both rules for a shortage" {
+  tab = open_tab("/")
+  tab.click("How it works")
+  expect tab.has_text(css(".help"), "a town has first call on its own diesel")
+  expect tab.has_text(
+    css(".help"),
+    "at least a quarter of its demand, or else the largest fraction",
+  )
+}

@@ -14,6 +14,10 @@ test "a new player is told what to do first, and what's coming" {
 test "a shortage behind a full line is blamed on that line" {
   notes = notes_in(open_overloaded())
   expect notes[0].starts_with("You’re 1.4 MW short in ") and not notes[0].contains("No spare power")
+  expect notes[0].ends_with(
+    "Each town is owed a quarter of its demand, or as near that as all can get, and never less than"
+      + " its own diesel could give it. The rest goes wherever the most can get through."
+  )
   expect notes[1].starts_with("With Heron Dam – Alderby full, power is stranded at Heron Dam.")
 }
 
