@@ -1,6 +1,8 @@
+import random
 import test_tabs { BrowserTab, css, open_blank_tab }
-import ../player { open_after, standing }
+import ../player { open_after, standing, years }
 import ../rules/company { Move }
+import ../rules/model { Model }
 
 with test_tabs
 
@@ -37,4 +39,55 @@ test "a saved purchase that's refused gets a notice, until there's a new game" {
   tab.click("New game")
   tab.click("Start over")
   expect notices_in(tab).is_empty()
+}
+
+test "any damaged save gets a notice, however it reaches the page" {
+  set_time_limit(240s)
+  damaged = each("", "null", `{"moves":["run_year","run_y`, `{"moves":["sell_up"]}`)
+  arrival = each("at a reload", "from another tab", "at the next move")
+  tab = open_after(years(2))
+  tab.store(:local, "game", damaged, is_heard: arrival == "from another tab")
+  if arrival == "at a reload" { tab.reload() }
+  if arrival == "at the next move" { tab.click("Run the year") }
+  expect standing(tab)[0] == "1 of 30"
+  expect notices_in(tab) == [unreadable]
+}
+
+test "the notice counts just what a plain model refuses, in drawn saves and after each Undo" {
+  set_time_limit(240s)
+  length = each(3, 8, 15, 30, 45, 70)
+  var rng = random.new(length)
+  var plain = Model(), moves = List<Move>()
+
+  // Each move has the year in which it was refused, if it was.
+  var refusals = List<Int?>()
+  for _ in 0..length {
+    if rng.chance(0.5) {
+      moves.push(:run_year)
+      refusals.push(none)
+      plain = plain.after_years(1)
+    } else {
+      orders = [plain.drawn_order(edit rng), plain.drawn_order(edit rng)]
+      moves.push(:build(orders))
+      refusals.push(if plain.may_buy(orders) { none } else { plain.year() })
+      if plain.may_buy(orders) { plain = plain.having(orders) }
+    }
+  }
+
+  tab = open_after(moves)
+  for _ in 0..6 {
+    expected: List<Text> = match refusals.filter_map(year => year) {
+      [] => []
+      [year] => [
+        "1 purchase in your saved game, in year {year}, was left out because the rules refuse it.",
+      ]
+      [year, ..] => [
+        "{refusals.count(each => each is not none)} purchases in your saved game, the first in year {year}, were left out because the rules refuse them.",
+      ]
+    }
+
+    expect notices_in(tab) == expected
+    tab.press("ctrl+z")
+    _ = refusals.pop()
+  }
 }
