@@ -39,6 +39,8 @@ These are proved, for every network and every company:
   rounded down. A town that's dark in the evening never grows, and no town shrinks.
 - A preview comes true. If the company buys the plan and then nothing more, every year's flows,
   bills and cash are exactly the preview's.
+- When a saved purchase is replayed, the company gets what it ordered, or else it's unchanged and the
+  purchase is listed as refused, with its year.
 - No control starts the game over until the player has said yes in a dialog.
 
 The proofs are about calls that return, so they don't rule out a panic. They take the tables of
@@ -60,14 +62,21 @@ So these are only tested:
 - That the page previews and buys the plan that the player made, and that Undo and a reload bring
   back the right company. Drawn games with upgrades and removals are compared with a plain model,
   both in the rules and through the page's controls.
+- That a save that can't be read gets its notice, and that the notice of refused purchases counts
+  all those in the save, which is compared with the plain model on drawn saves.
 - That a held key counts once, and that a tab that missed another's moves doesn't save over them.
 - What the page shows, including stranded power, the goals and the engineer's notes. Page tests read
   back its figures, tables, bars, sag and lit houses. On drawn companies, the advice on a shortage
   is tried out, and the notes for a later year are compared with those given when it comes.
 
-A saved game is checked as it's read. One that can't be read starts a new game, and a move that the
-rules refuse is skipped. A plan isn't saved until it's built, so a reload or a move in another tab
-drops it. In a tab that missed another's moves, the next move only brings it up to date.
+A saved game is checked as it's read, and replayed under today's rules. One that can't be read
+starts a new game, with a notice that stays until it's dismissed or another game takes its place. A
+purchase that the rules refuse is skipped, and a notice says how many were, and the year of the
+first. They stay in the save until Undo or New game removes them, so that notice returns after a
+reload, even if it was dismissed.
+
+A plan isn't saved until it's built, so a reload or a move in another tab drops it. In a tab that
+missed another's moves, the next move only brings it up to date.
 
 ## Choices that the brief left open
 
@@ -111,3 +120,4 @@ Everything is under site/src.
 It uses Stet's look, icons, data tables, zoomable frame, tabs, dialogs and shortcuts. It leaves out
 extra/undo, since a saved game is a list of moves and Undo just drops the last, even after a reload.
 It leaves out toasts and tooltips, since its notes and figures have to stay in view, and on a phone.
+Notices about a save are the look's alerts, since a toast would cover controls while it stayed.

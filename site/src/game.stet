@@ -2,8 +2,9 @@
 import json { Json }
 import storage
 import ./rules/calendar { Period, Year }
-import ./rules/company { Company, Move }
+import ./rules/company { Move }
 import ./rules/outlook { Outlook }
+import ./rules/replay { Refusal, Replay }
 import ./rules/valley { Place, Route }
 import ./rules/works { Order }
 
@@ -13,10 +14,22 @@ pub data Saved { moves: List<Move> = [] }
 
 pub Saved is Json
 
-live saved = storage.slot("game", Saved {}, on.outside_change: catch_up())
+live saved = storage.slot("game", Saved {}, on.outside_change: take_outside_change())
 
-pub live company = Company.after(@saved.value.moves)
+live replay = Replay(@saved.value.moves)
+pub live company = @replay.company
 pub live outlook = Outlook(@company)
+
+// The next move replaces a save that can't be read, but the player may not have seen the notice yet.
+pub var has_lost_save = @saved.is_unreadable
+
+// Refused purchases stay in the save, so the page remembers which of them the player knows about.
+var dismissed: List<Refusal> = []
+live are_all_dismissed = @dismissed.starts_with(@replay.refusals)
+pub live refusals_to_report: List<Refusal> = if @are_all_dismissed { [] } else { @replay.refusals }
+
+pub fn dismiss_lost_save() { @has_lost_save = false }
+pub fn dismiss_refusals() { @dismissed = @replay.refusals }
 
 // The draft has the orders of each step, for Undo, and the plan has only their net effect.
 var draft: List<List<Order>> = []
@@ -75,6 +88,7 @@ pub fn undo() {
 
 pub fn start_over() {
   save([])
+  @has_lost_save = false
   @selection = none
 }
 
@@ -88,8 +102,15 @@ fn save(moves: List<Move>) {
   catch_up()
 }
 
-// Once the company has changed, a plan or a forecast that was made for the old one is dropped.
+fn take_outside_change() {
+  @has_lost_save = false
+  catch_up()
+}
+
+// Once the company has changed, a plan or a forecast that was made for the old one is dropped. So is
+// the dismissal of any purchase that has left the save.
 fn catch_up() {
+  @dismissed.truncate(@replay.refusals.size)
   @draft = []
   look_at_present()
 }

@@ -1,6 +1,6 @@
 import random
-import test_tabs { BrowserTab, css, open_blank_tab }
-import ../player { open_after, standing, years }
+import test_tabs { BrowserTab, css, open_blank_tab, open_tab }
+import ../player { open_after, standing, timber, years }
 import ../rules/company { Move }
 import ../rules/model { Model }
 
@@ -41,16 +41,20 @@ test "a saved purchase that's refused gets a notice, until there's a new game" {
   expect notices_in(tab).is_empty()
 }
 
-test "any damaged save gets a notice, however it reaches the page" {
-  set_time_limit(240s)
+test "any damaged save gets a notice" {
   damaged = each("", "null", `{"moves":["run_year","run_y`, `{"moves":["sell_up"]}`)
-  arrival = each("at a reload", "from another tab", "at the next move")
-  tab = open_after(years(2))
-  tab.store(:local, "game", damaged, is_heard: arrival == "from another tab")
-  if arrival == "at a reload" { tab.reload() }
-  if arrival == "at the next move" { tab.click("Run the year") }
+  tab = open_with_save(damaged)
   expect standing(tab)[0] == "1 of 30"
   expect notices_in(tab) == [unreadable]
+}
+
+test "a tab that's open when its save is damaged loses nothing, and so has no notice" {
+  tab = open_after(years(2))
+  tab.store(:local, "game", "[nonsense", is_heard: each(true, false))
+  tab.click("Run the year")
+  expect notices_in(tab).is_empty()
+  tab.reload()
+  expect standing(tab)[0] == "4 of 30" and notices_in(tab).is_empty()
 }
 
 test "the notice counts just what a plain model refuses, in drawn saves and after each Undo" {
@@ -89,5 +93,52 @@ test "the notice counts just what a plain model refuses, in drawn saves and afte
     expect notices_in(tab) == expected
     tab.press("ctrl+z")
     _ = refusals.pop()
+  }
+}
+
+test "a first visit and a sound save get no notice" {
+  expect notices_in(open_tab("/")).is_empty()
+  expect notices_in(open_after([:build([timber(:alderby_kingsmead)]), :run_year])).is_empty()
+}
+
+test "the player can play on past the notice of a lost save, which a new game clears" {
+  tab = open_with_save("[nonsense")
+  tab.click("Run the year")
+  expect standing(tab)[0] == "2 of 30" and notices_in(tab) == [unreadable]
+  expect notices_in(open_tab("/")).is_empty()
+  tab.click("New game")
+  tab.click("Start over")
+  expect notices_in(tab).is_empty()
+}
+
+test "the notice of a lost save goes when another tab saves a sound game" {
+  tab = open_with_save("[nonsense")
+  _ = open_after(years(5))
+  expect standing(tab)[0] == "6 of 30" and notices_in(tab).is_empty()
+}
+
+test "refused purchases stay dismissed through moves in any tab, and through Undo" {
+  tab = open_after([:run_year, too_dear, :run_year, too_dear])
+  tab.click("Run the year")
+  tab.click("Dismiss")
+  tab.click("Run the year")
+  open_tab("/").click("Run the year")
+  expect standing(tab)[0] == "6 of 30"
+  for _ in 0..6 {
+    expect notices_in(tab).is_empty()
+    tab.click("Undo")
+  }
+}
+
+test "a dismissal doesn't hide a later loss" {
+  tab = open_after([:run_year, too_dear])
+  tab.click("Dismiss")
+
+  // Another tab saves a different purchase, and then the same one again after an Undo.
+  for _ in 0..2 {
+    _ = open_after([:run_year, :build([:plant(:blackseam, 1)])])
+    expect notices_in(tab) == [one_in_year_2]
+    tab.click("Dismiss")
+    tab.click("Undo")
   }
 }

@@ -5,6 +5,7 @@ import ../format
 import ../game
 import ../rules/calendar { last_year }
 import ./help { Help }
+import ./notices { Notices }
 
 pub action ask_to_start_over() {
   skip if running
@@ -48,6 +49,7 @@ pub view TopBar() {
         "Run the year"<Icon name={icons.step_forward}/>
       </button>
     </div>
+    <Notices/>
   </header>
   if @shows_help { <Help on.close={@shows_help = false}/> }
 }

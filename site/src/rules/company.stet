@@ -36,21 +36,6 @@ pub fn Company.new() -> Company {
   }
 }
 
-// A move that the rules refuse is skipped, so any saved list gives a sound company.
-pub fn Company.after(moves: [Move]) -> Company {
-  claim works.fits_the_sites(result.works)
-
-  var company = Company()
-  for move in moves {
-    match move {
-      :build(orders) => _ = company.build(orders)
-      :run_year => _ = company.run_year()
-    }
-  }
-
-  company
-}
-
 pub fn Company.is_finished(self) -> Bool { @records.size == last_year }
 
 // The year that's about to be run, or the last one once they're all over.

@@ -1,9 +1,10 @@
 import json
 import random
 import ./model { Model }
+import ./replay { Replay }
 
 test "cash pays for purchases, and takes in each year's profit" {
-  company = Company.after([:run_year, :build([:plant(:thornby, 2)])])
+  company = Replay([:run_year, :build([:plant(:thornby, 2)])]).company
   expect company.cash == 8_000_000 + 308_799 - 1_200_000
   expect company.year() == 2
 }
@@ -18,9 +19,9 @@ test "a plan that's too dear, or impossible in any part, is refused whole" {
 }
 
 test "there's no thirty-first year" {
-  var company = Company.after(List.filled(30, Move.run_year))
+  var company = Replay(List.filled(30, Move.run_year)).company
   expect company.is_finished() and company.year() == 30
-  expect Company.after(List.filled(31, Move.run_year)) == company
+  expect Replay(List.filled(31, Move.run_year)).company == company
   expect not company.build([:plant(:thornby, 1)])
 }
 
@@ -37,7 +38,7 @@ fn as_model(company: Company) -> Model {
 test "a whole drawn game agrees with a plain model, and so does any part of its save" (seed: u64) {
   var rng = random.new(seed)
   var moves: List<Move> = [:build(model.opening)]
-  var company = Company.after(moves), plain = Model().having(model.opening)
+  var company = Replay(moves).company, plain = Model().having(model.opening)
   var history: List<Model> = [Model(), plain]
   for _ in 0..90 {
     if rng.chance(0.4) {
@@ -65,12 +66,12 @@ test "a whole drawn game agrees with a plain model, and so does any part of its 
   // This is what Undo and a reload do.
   kept = rng.below(moves.size + 1)
   reloaded = json.decode<List<Move>>(json.encode(moves[..kept]))
-  expect as_model(Company.after(reloaded)) == history[kept]
+  expect as_model(Replay(reloaded).company) == history[kept]
 }
 
 test "a company that's overdrawn can take things down, but can't buy" {
   var company =
-    Company.after([Move.build([:line(:heron_alderby, none)])] + List.filled(14, Move.run_year))
+    Replay([Move.build([:line(:heron_alderby, none)])] + List.filled(14, Move.run_year)).company
   expect company.cash == 8_000_000 - 14 * 600_000
   expect not company.build([:plant(:heron_dam, 0), :plant(:alderby, 1)])
   expect company.build([:plant(:heron_dam, 0)])

@@ -1,11 +1,12 @@
 import ./company { Move }
+import ./replay { Replay }
 import ./works { Order }
 
 test "a preview is just what happens after buying" {
   plan: List<Order> = [:line(:alderby_kingsmead, some(:timber)), :plant(:kingsmead, 2)]
-  preview = Outlook(Company.after([:run_year]).supposing(plan))
+  preview = Outlook(Replay([:run_year]).company.supposing(plan))
   moves: List<Move> = [:run_year, :build(plan)]
-  expect preview.records == Company.after(moves + List.filled(29, Move.run_year)).records
+  expect preview.records == Replay(moves + List.filled(29, Move.run_year)).company.records
   expect preview.now().year == 2 and preview.in_year(30).year == 30
 }
 

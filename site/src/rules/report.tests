@@ -1,8 +1,9 @@
 import random
 import ../player { timber, years }
 import ../power/best { expect_best, expect_fair }
-import ./company { Company, Move }
+import ./company { Move }
 import ./readings
+import ./replay { Replay }
 
 fn first_year(orders: [works.Order]) -> Report { Report(Works().after(orders), first_census(), 1) }
 
@@ -67,7 +68,7 @@ test "the other towns get equal fractions of whatever a town's diesel has to spa
 }
 
 fn evening_after(moves: [Move]) -> Flow {
-  var company = Company.after(moves)
+  var company = Replay(moves).company
   company.run_year().flows.evening
 }
 

@@ -1,0 +1,30 @@
+// Tells the player what was lost from their saved game.
+import icons { Icon }
+import ../game
+
+pub view Notices() {
+  if game.has_lost_save {
+    <Notice on.dismiss={game.dismiss_lost_save()}>
+      "Your saved game couldn’t be read, so a new game has begun."
+    </Notice>
+  }
+  if game.refusals_to_report.first() is some(first) {
+    count = game.refusals_to_report.size
+    <Notice on.dismiss={game.dismiss_refusals()}>
+      if count == 1 {
+        "1 purchase in your saved game, in year {first.year}, was left out because the rules refuse it."
+      } else {
+        "{count} purchases in your saved game, the first in year {first.year}, were left out because the rules refuse them."
+      }
+    </Notice>
+  }
+}
+
+view Notice(children: view(), on.dismiss) {
+  <div class="notice alert warning" role="alert">
+    <p>children()</p>
+    <button class="ghost icon small" aria-label="Dismiss" on.click={on.dismiss()}>
+      <Icon name={icons.x}/>
+    </button>
+  </div>
+}
