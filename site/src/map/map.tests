@@ -1,7 +1,9 @@
+import random
 import test_tabs { BoundingBox, BrowserTab, css, wait }
-import ../player { open_after, spot }
+import ../player { open_after, spot, timber, years }
 import ../rules/company { Move }
-import ../rules/valley { Place }
+import ../rules/valley { Place, Route }
+import ../rules/works
 
 with test_tabs
 
@@ -34,5 +36,49 @@ test "Tab brings Gull Point into a zoomed map, and Shift+Tab brings back the dam
     while not tab.is_focused(spot(place.title)) { tab.press(key) }
     expect is_in_frame(tab, css("[data-buildings={place.name}]"))
     expect is_in_frame(tab, css("[data-place={place.name}] .name"))
+  }
+}
+
+// Nearly every route is strung or offered, and the towns have grown.
+fn widespread() -> List<Move> {
+  orders = [timber(:alderby_kingsmead), timber(:raven_gale), timber(:falls_blackseam)]
+  sets = [Place.millbeck, Place.saltmouth, Place.slatewell].map(town => works.Order.plant(town, 1))
+  [Move.build(orders + sets)] + years(29)
+}
+
+test "whatever takes the keyboard's focus is in view, and the page stays still" {
+  set_time_limit(600s)
+  (width, height, zooms) = each((1440, 900, 1), (1440, 900, 2), (390, 800, 0), (390, 800, 1))
+  tab = open_zoomed(widespread(), width, height, zooms)
+  frame = tab.bounding_box(css(".map"))
+  controls =
+    [css(".periods"), "Zoom in", "Zoom out", "Show all"].map(target => tab.bounding_box(target))
+
+  tab.press("tab")
+  var titles = Place.all.map(place => Text(place.title)) + Route.all.map(route => route.title())
+  var rng = random.new(width + zooms)
+  rng.shuffle(edit titles)
+  for title in titles {
+    if tab.count(spot(title)) == 0 { continue }
+    tab.focus(spot(title))
+    box = tab.bounding_box(spot(title))
+    expect is_inside(box, frame) and not controls.any(control => control.overlaps(box))
+    expect tab.bounding_box(css(".map")) == frame
+    if Place.all.first_where(place => place.title == title) is some(place) {
+      expect is_in_frame(tab, css("[data-buildings={place.name}]"))
+    }
+  }
+}
+
+test "pressing a place or a route at the frame's edge doesn't move the map" {
+  set_time_limit(240s)
+  is_finger = each(false, true)
+  tab = open_zoomed([], 390, 800, 0)
+  before = tab.bounding_box(css(".network"))
+  for title in ["Millbeck", "Alderby – Kingsmead"] {
+    tab.press("2")
+    if is_finger { tab.tap(spot(title)) } else { tab.click(spot(title)) }
+    expect tab.texts(css(".inspector h2")) == [title]
+    expect tab.bounding_box(css(".network")) == before
   }
 }
