@@ -64,6 +64,8 @@ So these are only tested:
   both in the rules and through the page's controls.
 - That a save that can't be read gets its notice, and that the notice of refused purchases counts
   all those in the save, which is compared with the plain model on drawn saves.
+- That a place or a route comes into view when it takes the keyboard's focus, and that pressing one
+  doesn't move the map.
 - That a held key counts once, and that a tab that missed another's moves doesn't save over them.
 - What the page shows, including stranded power, the goals and the engineer's notes. Page tests read
   back its figures, tables, bars, sag and lit houses. On drawn companies, the advice on a shortage

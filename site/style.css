@@ -39,6 +39,9 @@
   svg * { animation: none !important; transition: none !important; }
 }
 
+/* The map jumps to the keyboard's focus, since the page can't scroll to a place that's still gliding. */
+.map :has(.hotspot:focus-visible) { transition: none; }
+
 .gain { color: var(--gain); }
 .loss { color: var(--full); }
 

@@ -1,24 +1,15 @@
 // The picture of the valley.
-import extra/zoomable { Zoom, Zoomable }
 import ../game
 import ../rules/calendar { Period }
+import ./frame { Frame }
 import ./layout
 import ./places { Buildings, PlaceLabels }
 import ./routes { Network, RouteButtons, Surveys }
 import ./scenery { Scenery }
 
-// A phone starts close to the dam, since the whole valley would be too small to read.
-fn first_zoom(window_width: Int) -> Zoom {
-  if window_width < 640 { Zoom.new(scale: 2.1, x: 0.25, y: 0.38) } else { Zoom.new() }
-}
-
 pub view ValleyMap() {
-  var zoom = first_zoom(Window.size().0)
-
   <section class="map time-{game.period.name}" aria-label="The valley">
-    <Zoomable label="Map of the valley" zoom={edit @zoom} most={4.0} fills={true}>
-      <Picture/>
-    </Zoomable>
+    <Frame><Picture/></Frame>
     <div class="segmented periods" role="group" aria-label="Time of day">
       for period in Period.all {
         <button aria-pressed={period == game.period} on.click={game.show_period(period)}>

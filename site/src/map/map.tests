@@ -24,6 +24,15 @@ fn is_inside(inner: BoundingBox, outer: BoundingBox) -> Bool {
     and inner.y + inner.height <= outer.y + outer.height
 }
 
+fn grown(box: BoundingBox, pixels: F64) -> BoundingBox {
+  BoundingBox {
+    x: box.x - pixels,
+    y: box.y - pixels,
+    width: box.width + 2.0 * pixels,
+    height: box.height + 2.0 * pixels,
+  }
+}
+
 fn is_in_frame(tab: BrowserTab, target: Str) -> Bool {
   is_inside(tab.bounding_box(target), tab.bounding_box(css(".map")))
 }
@@ -32,8 +41,10 @@ test "Tab brings Gull Point into a zoomed map, and Shift+Tab brings back the dam
   set_time_limit(120s)
   tab = open_zoomed([], 1440, 900, 2)
   tab.focus("Run the year")
+  before = tab.bounding_box(css(".map"))
   for (key, place) in [("tab", Place.gull_point), ("shift+tab", Place.heron_dam)] {
     while not tab.is_focused(spot(place.title)) { tab.press(key) }
+    expect tab.bounding_box(css(".map")) == before
     expect is_in_frame(tab, css("[data-buildings={place.name}]"))
     expect is_in_frame(tab, css("[data-place={place.name}] .name"))
   }
@@ -64,9 +75,21 @@ test "whatever takes the keyboard's focus is in view, and the page stays still" 
     box = tab.bounding_box(spot(title))
     expect is_inside(box, frame) and not controls.any(control => control.overlaps(box))
     expect tab.bounding_box(css(".map")) == frame
+    expect is_inside(frame, grown(tab.bounding_box(css(".network")), 0.5))
     if Place.all.first_where(place => place.title == title) is some(place) {
       expect is_in_frame(tab, css("[data-buildings={place.name}]"))
     }
+  }
+}
+
+test "in a window that's shorter than the map, the page scrolls to the focus too" {
+  set_time_limit(240s)
+  tab = open_zoomed([], 900, 400, each(0, 2))
+  window = BoundingBox { x: 0.0, y: 0.0, width: 900.0, height: 400.0 }
+  tab.press("tab")
+  for title in ["Gale Moor", "Barley End", "Heron Dam", "Gull Point"] {
+    tab.focus(spot(title))
+    expect is_inside(tab.bounding_box(spot(title)), window) and is_in_frame(tab, spot(title))
   }
 }
 
