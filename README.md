@@ -39,8 +39,8 @@ These are proved, for every network and every company:
   rounded down. A town that's dark in the evening never grows, and no town shrinks.
 - A preview comes true. If the company buys the plan and then nothing more, every year's flows,
   bills and cash are exactly the preview's.
-- When a saved purchase is replayed, the company gets what it ordered, or else it's unchanged and the
-  purchase is listed as refused, with its year.
+- When a saved purchase is replayed, the company gets what it ordered, or else it's unchanged and
+  the purchase is listed as refused, with its year.
 - No control starts the game over until the player has said yes in a dialog.
 
 The proofs are about calls that return, so they don't rule out a panic. They take the tables of
@@ -87,8 +87,8 @@ missed another's moves, the next move only brings it up to date.
 - Each year is 365 alike days, of a day, an evening and a night. Droughts and other events come in
   fixed years, so there's no luck in it.
 - By day, evening and night, a town is owed what its own diesel sets can make, up to its demand, or
-  its network's fraction of its demand if that's more. The fraction is a quarter, or if the lines and
-  generators can't manage that, the largest that all the network's towns can get at once. The
+  its network's fraction of its demand if that's more. The fraction is a quarter, or if the lines
+  and generators can't manage that, the largest that all the network's towns can get at once. The
   smelter is part of Slatewell's demand. What's owed is delivered even if less then gets through in
   all, or the fuel costs more. The sets needn't run if cheaper power can get there.
 - Beyond that, the company counts each unit (MWh) that it delivers as worth $100,000, and gets the

@@ -20,7 +20,8 @@ live replay = Replay(@saved.value.moves)
 pub live company = @replay.company
 pub live outlook = Outlook(@company)
 
-// The next move replaces a save that can't be read, but the player may not have seen the notice yet.
+// The next move replaces a save that can't be read, but the player may not have seen the notice
+// yet.
 pub var has_lost_save = @saved.is_unreadable
 
 // Refused purchases stay in the save, so the page remembers which of them the player knows about.
@@ -107,8 +108,8 @@ fn take_outside_change() {
   catch_up()
 }
 
-// Once the company has changed, a plan or a forecast that was made for the old one is dropped. So is
-// the dismissal of any purchase that has left the save.
+// Once the company has changed, a plan or a forecast that was made for the old one is dropped. So
+// is the dismissal of any purchase that has left the save.
 fn catch_up() {
   @dismissed.truncate(@replay.refusals.size)
   @draft = []

@@ -13,14 +13,19 @@ pub view Frame(children: view()) {
   </Zoomable>
 }
 
-// This much each way from a point holds the largest town, clear of the buttons in the frame's corners.
+// This much each way from a point holds the largest town, clear of the buttons in the frame's
+// corners.
 const room_across = 130.0
 const room_down = 100.0
 
 // Centers the map on a point, unless that's already well inside the frame.
 pub fn bring_into_view(point: Point) {
   (x, y) = (point.x / layout.width, point.y / layout.height)
-  if shows(@zoom.x, x, room_across / layout.width) and shows(@zoom.y, y, room_down / layout.height) { return }
+  if shows(@zoom.x, x, room_across / layout.width)
+      and shows(@zoom.y, y, room_down / layout.height) {
+    return
+  }
+
   // On a phone, map.css makes the frame square.
   across = 1.0 / @zoom.scale
   down = if is_phone() { across * layout.width / layout.height } else { across }
@@ -32,7 +37,8 @@ fn nearest_middle(at: F64, size: F64) -> F64 {
   if size >= 1.0 { 0.5 } else { at.clamp(size / 2.0, 1.0 - size / 2.0) }
 }
 
-// These are shares of the picture's width, or of its height. The frame stops at the picture's edges.
+// These are shares of the picture's width, or of its height. The frame stops at the picture's
+// edges.
 fn shows(middle: F64, at: F64, room: F64) -> Bool {
   size = 1.0 / @zoom.scale
   start = min(middle - size / 2.0, 1.0 - size)

@@ -20,7 +20,9 @@ pub view Hotspot(subject: Subject, label: Str, on.press, children: view()) {
 }
 
 // A press gives the focus too, and the map mustn't move under the pointer.
-fn is_keyboard_focus() -> Bool { not Window.find(".hotspot:focus-visible", "aria-label").is_empty() }
+fn is_keyboard_focus() -> Bool {
+  not Window.find(".hotspot:focus-visible", "aria-label").is_empty()
+}
 
 fn show(subject: Subject) {
   frame.bring_into_view(middle_of(subject))

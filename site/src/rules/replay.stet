@@ -1,5 +1,5 @@
-// A saved list of moves, played under today's rules. A move that they refuse is skipped, so any list
-// gives a sound company.
+// A saved list of moves, played under today's rules. A move that they refuse is skipped, so any
+// list gives a sound company.
 import ./calendar { Year }
 import ./company { Company, Move }
 import ./works { Order }
@@ -17,14 +17,15 @@ pub fn Replay.new(moves: [Move]) -> Replay {
 }
 
 fn Replay.play(edit self, move: Move) {
-  // No purchase vanishes. The company gets what it ordered, or else it's unchanged, and the purchase
-  // is listed with its year.
+  // No purchase vanishes. The company gets what it ordered, or else it's unchanged, and the
+  // purchase is listed with its year.
   claim match move {
     :build(orders) => if @refusals == old @refusals {
       works.is_as_ordered(old @company.works, orders, @company.works)
     } else {
       identical(@company, old @company)
-        and @refusals == old @refusals + [Refusal { year: min(@company.records.size + 1, 30), orders }]
+        and @refusals
+          == old @refusals + [Refusal { year: min(@company.records.size + 1, 30), orders }]
     }
     :run_year => @refusals == old @refusals
   }
