@@ -16,6 +16,22 @@ It's written in Stet, whose pages are experimental, and has only been tried in C
     stet prove
     stet release        # writes the site to site/dist
 
+## Storms
+
+- **Which line falls.** A storm comes in years 9, 13, 20 and 29, after that year's purchases. It
+  fells the timber or steel line whose loss would leave the least power reaching towns that evening.
+  Lines within 10 kW of the worst are tied, and the longest of those falls, then the first by its
+  name on the page. Great pylons never fall, so a storm may fell nothing.
+- **While it's down.** Timber is down for 60 of the year's 365 days, and steel for 30. On those days
+  all the usual rules apply, as if the route had no line. It then returns by itself, and its upkeep
+  never stops.
+- **Money.** Bills and fuel count both kinds of day, and are rounded down once for the year. The
+  repair costs a tenth of the line's price. Each town is paid $200 for each whole unit by which its
+  storm days, taken together, fall short of as many ordinary days. A town that gains is billed for
+  it, and offsets no other's loss. Both costs come out of profit, and may overdraw the company.
+- **Growth.** In a storm year, a town grows by its people with light on the ordinary evening or the
+  storm's, whichever is fewer. "People with light" always means the ordinary evening.
+
 ## The rules that it keeps
 
 These are proved, for every network and every company:
@@ -84,8 +100,8 @@ missed another's moves, the next move only brings it up to date.
 
 - Lines follow 31 surveyed routes and lose no power. Flows use the usual linear ("DC") model, with
   resistance as each line's weight.
-- Each year is 365 alike days, of a day, an evening and a night. Droughts and other events come in
-  fixed years, so there's no luck in it.
+- A year's 365 days are alike, but for a storm's, and each has a day, an evening and a night.
+  Storms, droughts and other events come in fixed years, so there's no luck in it.
 - By day, evening and night, a town is owed what its own diesel sets can make, up to its demand, or
   its network's fraction of its demand if that's more. The fraction is a quarter, or if the lines
   and generators can't manage that, the largest that all the network's towns can get at once. The
