@@ -6,6 +6,13 @@ pub table Wire | title: Str     | megawatts: Size | ohms_per_km: F64 | price_per
   pylons       | "Great pylons" | 70              | 0.08             | 900_000
 }
 
+// How long a line stays down once a storm has felled it. Great pylons never fall.
+pub table days_down(wire: Wire) -> Size {
+  :timber => 60
+  :steel  => 30
+  :pylons => 0
+}
+
 // A plant is built a unit at a time, up to `most` of them. `megawatts` and `price` are for one.
 pub table Plant | unit: Str       | megawatts: Size | price: Size | fuel: Size | most: Size {
   solar         | "solar field"   | 10              | 8_000_000   | 0          | 4

@@ -43,6 +43,11 @@ pub fn Works.reaches(self, place: Place) -> Bool {
   @units(place) > 0 or @wires.any((route, _) => route.touches(place))
 }
 
+// Whether a route has a line that a storm could fell.
+pub fn Works.can_lose(self, route: Route) -> Bool {
+  @wire(route) is some(kind) and catalog.days_down(kind) > 0
+}
+
 fn Works.carry_out(edit self, order: Order) {
   match order {
     :line(route, some(wire)) => @wires[route] = wire
