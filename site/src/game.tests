@@ -107,18 +107,20 @@ fn Session.expect_the_page_to_agree(self) {
   expect @tab.texts(css(".plan .figures")) == figures
 
   (books, cells) = (planned.books(), @tab.texts(css(".books tbody td")))
-  expect cells.size == 6 * towns.size
+  width = if [9, 13, 20, 29].has(planned.year()) { 8 } else { 6 }
+  expect cells.size == width * towns.size
   for i, town in towns {
-    (row, at) = (cells[6 * i..6 * i + 6], Int(town))
+    (row, at) = (cells[width * i..width * (i + 1)], Int(town))
     expect row[..3] == [town.title, format.count(planned.people[at]), format.count(books.lit[at])]
-    expect row[4..] == [format.count(books.sold[at]), format.exact_money(70 * books.sold[at])]
+    expect row[4..6] == [format.count(books.sold[at]), format.exact_money(70 * books.sold[at])]
+    if width == 8 { expect row[7] == format.exact_money(books.compensation[at]) }
   }
 }
 
 // A session takes seconds, so there are only a few. Each starts in a different year.
 test "the page agrees with a plain model through plans, years, Undo and reloads" {
   set_time_limit(240s)
-  years_run = each(0, 5, 9, 14, 20, 24, 28, 29)
+  years_run = each(0, 5, 8, 9, 14, 20, 24, 28, 29)
   var rng = random.new(years_run)
   var session = Session(years_run)
   for _ in 0..20 {

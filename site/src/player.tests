@@ -30,3 +30,9 @@ pub fn open_overloaded() -> BrowserTab { open_after([:build([timber(:alderby_kin
 
 // A place or a route on the map.
 pub fn spot(title: Str) -> Text { css(".hotspot[aria-label='{title}']") }
+
+// Eight years with no purchase, and then these orders, in the year of the first storm.
+pub fn in_first_storm(orders: List<Order>) -> List<Move> { years(8) + [Move.build(orders)] }
+
+// A second path from the dam to Alderby.
+pub const loop_by_high_fold: List<Order> = [timber(:heron_fold), timber(:fold_alderby)]

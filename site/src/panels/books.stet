@@ -4,7 +4,8 @@ import extra/data_table { column }
 import widgets/tabs
 import ../format
 import ../game
-import ../rules/billing { tariff }
+import ../rules/billing { compensation_per_unit, tariff }
+import ../rules/calendar
 import ../rules/readings
 import ../rules/valley { Place, Route }
 
@@ -26,7 +27,12 @@ pub view Books() {
       <p class="sums">
         "{format.exact_money(@report.sales())} sales − "
         "{format.exact_money(@report.fuel)} running costs − "
-        "{format.exact_money(@report.upkeep)} upkeep = "
+        "{format.exact_money(@report.upkeep)} upkeep "
+        if calendar.has_storm(@report.year) {
+          "− {format.exact_money(@report.repair())} repair − "
+          "{format.exact_money(@report.compensation())} compensation "
+        }
+        "= "
         <b>"{format.exact_money(@report.profit())} profit"</b>
       </p>
     </header>
@@ -49,7 +55,16 @@ pub view Books() {
   </section>
 }
 
-data BillRow { town: Text, people: Int, lit: Int, wanted: Int, billed: Int, dollars: Int }
+data BillRow {
+  town: Text,
+  people: Int,
+  lit: Int,
+  wanted: Int,
+  billed: Int,
+  dollars: Int,
+  lost: Int,
+  compensation: Int,
+}
 
 pub BillRow is Fields
 
@@ -61,12 +76,21 @@ view Bills() {
     wanted: account.units_wanted,
     billed: account.bill.units,
     dollars: account.bill.dollars,
+    lost: account.units_lost,
+    compensation: account.compensation(),
   })
+
+  live has_storm = calendar.has_storm(game.report.year)
+  live storm_columns: List<data_table.Column> = if @has_storm {
+    [column("lost", "Units lost"), column("compensation", "Compensation")]
+  } else {
+    []
+  }
 
   live columns = [
     column("town", "Town"), column("people", "People"), column("lit", "With light"),
     column("wanted", "Units wanted"), column("billed", "Units billed"), column("dollars", "Bill"),
-  ]
+  ] + @storm_columns
   live table = data_table.table(@rows, row => row.town, @columns)
 
   <data_table.Table table={@table} label="Bills">
@@ -77,12 +101,17 @@ view Bills() {
         "wanted" => "{format.count(row.wanted)}"
         "billed" => "{format.count(row.billed)}"
         "dollars" => "{format.exact_money(row.dollars)}"
+        "lost" => "{format.count(row.lost)}"
+        "compensation" => "{format.exact_money(row.compensation)}"
         else => "{row.town}"
       }
     }
   </data_table.Table>
   <small>
     "A unit is one megawatt-hour. Towns pay ${tariff} for each whole unit that reaches them."
+    if @has_storm {
+      " They’re paid ${compensation_per_unit} for each that the storm costs them. These figures are for the whole year."
+    }
   </small>
 }
 

@@ -1,5 +1,5 @@
 import test_tabs { BrowserTab, css }
-import ../player { open_after, timber }
+import ../player { open_after, timber, years }
 
 with test_tabs
 
@@ -36,4 +36,19 @@ test "lines are listed with the fullest first" {
   // Kingsmead passes 8 MW in year 3, when it has 7,717 people at 1,040 W.
   expect cells(tab)[..6] == ["Alderby – Kingsmead", "Timber poles", "12.6 Ω", "7.0 MW", "88%", "3"]
   expect cells(tab)[6..] == ["Heron Dam – Alderby", "Steel masts", "3.6 Ω", "9.4 MW", "39%", ""]
+}
+
+test "a storm's repair and compensation are in the books, which still add up" {
+  tab = open_after(years(8))
+  expect tab.texts(css(".sums")) == [
+    "$1,451,730 sales − $82,959 running costs − $648,000 upkeep − $120,000 repair − $815,800 compensation = −$215,029 profit",
+  ]
+  expect cells(tab)[8..16]
+    == ["Alderby", "3,542", "3,542", "24,819", "20,739", "$1,451,730", "4,079", "$815,800"]
+  expect cells(tab)[6..8] == ["0", "$0"]
+
+  // The next year has no storm, even if the bills were sorted by a column that's gone.
+  tab.click("Compensation")
+  tab.click("Run the year")
+  expect cells(tab).size == 6 * 8 and not tab.has_text(css(".sums"), "repair")
 }

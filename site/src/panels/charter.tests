@@ -1,6 +1,7 @@
 import test_tabs { css }
 import ../player { open_after, spot, standing, timber, years }
 import ../rules/company { Move }
+import ../rules/replay { Replay }
 import ../rules/valley { Route }
 import ../rules/works { Order }
 
@@ -52,6 +53,16 @@ test "all three goals can be met" {
   tab = open_after(moves)
   expect tab.name_of(css(".charter .stars")) == "3 of 3 stars"
   expect Goal.towns.target == valley.towns.size
+  expect tab.texts(css(".tally"))[1..] == ["104,484 of 100,000", "$429.8M of $300.0M"]
+  expect tab.count(css(".notice")) == 0
+
+  fallen = [9, 13, 20, 29].map(year => {
+    var company = Replay(moves[..2 * year - 1]).company
+    company.run_year().outage?.route
+  })
+
+  expect fallen
+    == [some(:saltmouth_gull), some(:saltmouth_gull), some(:heron_alderby), some(:slatewell_falls)]
 }
 
 test "a company that builds nothing meets no goal, and can play again" {

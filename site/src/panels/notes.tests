@@ -8,7 +8,7 @@ fn notes_in(tab: BrowserTab) -> List<Text> { tab.texts(css(".engineer li")) }
 test "a new player is told what to do first, and what's coming" {
   notes = notes_in(open_after([]))
   expect notes.size == 3 and notes[0].contains("Press a blue +")
-  expect notes[2] == "As things stand, Alderby will go short in year 20."
+  expect notes[2] == "As things stand, Alderby will go short in year 22."
 }
 
 test "a shortage behind a full line is blamed on that line" {
@@ -26,7 +26,8 @@ test "a shortage in a drought is blamed on the generators" {
   notes = notes_in(open_after([:build([timber(:alderby_millbeck)])] + years(6)))
   expect notes[0].starts_with("You’re 0.9 MW short in ") and notes[0].contains("No spare power")
   expect notes[1] == "Drought in year 7. Hydro plants make only 60% of their usual power."
-  expect notes[2] == "As things stand, Heron Dam – Alderby will be full in year 8."
+  expect notes[2].starts_with("Storm in year 9.")
+  expect notes[3] == "As things stand, Heron Dam – Alderby will be full in year 8."
 }
 
 test "a town that's short of generators isn't told about a full line on another network" {

@@ -142,3 +142,9 @@ test "a dismissal doesn't hide a later loss" {
     tab.click("Undo")
   }
 }
+
+test "a save from before storms gets the notice if it can no longer pay for a purchase" {
+  // With no storm, year 9 would have left $13.6M. It now leaves $12.4M.
+  tab = open_after(years(9) + [Move.build([:line(:alderby_kingsmead, some(:pylons))])])
+  expect notices_in(tab) == [one_in_year_2.replace("year 2", "year 10")]
+}

@@ -137,7 +137,7 @@ test "the preview's figures are the ones that come true" {
 
   // The two towns want 7.6 MW in year 6, and 8.1 MW in year 7, when a drought holds the dam to 7.2.
   expect tab.texts(css(".plan .notes li")) == [
-    "It fills Heron Dam – Alderby in year 8, instead of year 20.",
+    "It fills Heron Dam – Alderby in year 8, instead of year 22.",
     "It pays for itself in year 2.",
   ]
 

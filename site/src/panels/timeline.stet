@@ -85,6 +85,7 @@ view EventMark(happening: Event) {
       :smelter => <Icon name={icons.factory}/>
       :strike => <Icon name={icons.pickaxe}/>
       :calm => <Icon name={icons.wind}/>
+      :storm => <Icon name={icons.cloud_lightning}/>
     }
     <span class="event-title">{happening.title}</span>
   </span>

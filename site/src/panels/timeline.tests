@@ -23,7 +23,7 @@ test "the bars show sales against the whole valley's demand, with and without th
 test "looking ahead changes the map, but not the company" {
   tab = open_after(years(2))
   expect tab.count(css(".bars .sold")) == 2
-  tab.type("Look ahead to year", "20")
+  tab.type("Look ahead to year", "22")
   expect tab.texts(css(".network .tag.full")) == ["8.0"]
   expect standing(tab)[0] == "3 of 30"
   tab.click("Back to now")
@@ -32,10 +32,10 @@ test "looking ahead changes the map, but not the company" {
 
 test "a plan is compared with the same year without it" {
   tab = open_tab("/")
-  tab.type("Look ahead to year", "20")
+  tab.type("Look ahead to year", "22")
   tab.click(spot("Heron Dam – Alderby"))
   tab.click("Steel masts")
-  expect tab.texts(css(".network .tag text")) == ["8.4", "was 8.0"]
+  expect tab.texts(css(".network .tag text")) == ["8.2", "was 8.0"]
 }
 
 test "running a year brings the map back to the present" {

@@ -1,6 +1,7 @@
-// What a town pays. A unit is one megawatt-hour.
+// What a town pays, and is paid. A unit is one megawatt-hour.
 
 pub const tariff = 70
+pub const compensation_per_unit = 200
 pub const watt_hours_per_unit = 1_000_000
 
 pub type Bill { pub readonly units: Size, pub readonly dollars: Size }

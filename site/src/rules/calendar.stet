@@ -21,6 +21,7 @@ pub table Event | title: Str    | detail: Str {
   smelter       | "The smelter" | "From then on, Slatewell wants 15 MW more at all hours."
   strike        | "Coal strike" | "Coal costs twice as much, which is more than gas."
   calm          | "Still air"   | "Wind turbines make a quarter of their usual power."
+  storm         | "Storm"       | "It fells the timber or steel line that’s worst to lose."
 }
 
 pub const smelter_year = 15
@@ -31,7 +32,14 @@ pub table event_in(year: Year) -> Event? {
   calendar.smelter_year => some(:smelter)
   18                    => some(:strike)
   21                    => some(:calm)
+  9 or 13 or 20 or 29   => some(:storm)
   else                  => none
+}
+
+pub fn has_storm(year: Year) -> Bool {
+  claim result == (year is 9 | 13 | 20 | 29)
+
+  event_in(year) is some(:storm)
 }
 
 pub fn has_smelter(place: Place, year: Year) -> Bool {

@@ -97,20 +97,24 @@ pub fn Company.run_year(edit self) -> Report {
     report.is_within_ratings(result.flows.during(period), old @works)
   }
 
+  claim report.is_storm_of(result.outage, result.flows, old @works, result.year)
   claim result.upkeep == (old @works).upkeep()
   claim identical(@works, old @works) and @spent == old @spent
 
-  // Between one year and the next, each town grows by its share of the people who had light.
+  // Between one year and the next, each town grows by its share of the people who had light, on
+  // the ordinary evening or the storm's, whichever is fewer.
   claim if old @records.size < 29 {
     every account in result.accounts {
       @census.get(account.town)
-        == (old @census)[account.town] + account.lit * account.town.growth / 100
+        == (old @census)[account.town]
+          + min(account.lit, account.lit_in_storm) * account.town.growth / 100
     }
   }
 
-  // A town that's dark in the evening never grows, and no town shrinks.
+  // A town that's dark on either evening never grows, and no town shrinks.
   claim every town in valley.towns {
-    if result.flows.evening.delivered[Int(town)] == 0 {
+    if result.flows.evening.delivered[Int(town)] == 0
+        or report.storm_evening(result.flows, result.outage).delivered[Int(town)] == 0 {
       @census[town] == (old @census)[town]
     } else {
       @census[town] >= (old @census)[town]

@@ -59,23 +59,61 @@ pub fn Model.may_buy(self, orders: [Order]) -> Bool {
     )
 }
 
-// One year's figures. `sold` and `lit` go by the position of a Place.
-pub data Books { sold: List<Int>, lit: List<Int>, profit: Int }
+// The same company with no line on a route.
+fn Model.without(self, route: Route) -> Model { @having([:line(route, none)]) }
+
+pub fn Model.evening_power(self) -> Int { dispatch(@grid(:evening)).delivered.sum() }
+
+pub fn Model.fallen(self) -> Route? {
+  if not [9, 13, 20, 29].has(@year()) { return none }
+
+  var left = Map<Route, Int>()
+  for i, route in Route.all {
+    if @wires[i] is some(:timber | :steel) { left[route] = @without(route).evening_power() }
+  }
+
+  least = try left.values().min()
+  tied = left.keys().filter(route => left[route] - least <= 10_000)
+  longest = try tied.map(route => route.km).max()
+  tied.filter(route => route.km == longest).min_by(route => route.title())
+}
+
+// One year's figures. The lists go by the position of a Place.
+pub data Books {
+  sold: List<Int> = [],
+  lit: List<Int> = [],
+  newcomers: List<Int> = [],
+  compensation: List<Int> = [],
+  profit: Int = 0,
+}
 
 pub fn Model.books(self) -> Books {
+  var books = Books {}, days_down = 0
   flows = Period.all.map(period => dispatch(@grid(period)))
-  var books = Books { sold: [], lit: [], profit: 0 }
+  var in_storm = copy flows
+  if @fallen() is some(route) {
+    wire = @wires[Int(route)] else panic("no line")
+    days_down = if wire == :steel { 30 } else { 60 }
+    in_storm = Period.all.map(period => dispatch(@without(route).grid(period)))
+    books.profit -= route.km * wire.price_per_km / 10
+  }
+
   for i, place in Place.all {
-    var received = 0, made = 0
-    for at, hours in [3650, 1825, 3285] {
-      received += hours * flows[at].delivered[i]
-      made += hours * flows[at].generated[i]
+    var received = 0, made = 0, missed = 0
+    for at, hours in [10, 5, 9] {
+      (ordinary, stormy) = (hours * (365 - days_down), hours * days_down)
+      received += ordinary * flows[at].delivered[i] + stormy * in_storm[at].delivered[i]
+      made += ordinary * flows[at].generated[i] + stormy * in_storm[at].generated[i]
+      missed += stormy * (flows[at].delivered[i] - in_storm[at].delivered[i])
     }
 
     here = flows[1].grid.junctions[i]
+    lit_in_storm = @people[i] * in_storm[1].delivered[i] / max(1, here.demand)
     books.sold.push(received / 1_000_000)
     books.lit.push(@people[i] * flows[1].delivered[i] / max(1, here.demand))
-    books.profit += 70 * books.sold[i] - made * here.cost / 1_000_000
+    books.newcomers.push(min(books.lit[i], lit_in_storm) * place.growth / 100)
+    books.compensation.push(if missed > 0 { missed / 1_000_000 * 200 } else { 0 })
+    books.profit += 70 * books.sold[i] - made * here.cost / 1_000_000 - books.compensation[i]
     books.profit -= @units[i] * (place.plant?.price else 0) / 25
   }
 
@@ -111,9 +149,7 @@ pub fn Model.after_years(self, count: Int) -> Model {
     later.cash += books.profit
     later.years_run += 1
     if later.years_run == 30 { break }
-    for town in towns {
-      later.people[Int(town)] += books.lit[Int(town)] * town.growth / 100
-    }
+    for town in towns { later.people[Int(town)] += books.newcomers[Int(town)] }
   }
 
   later

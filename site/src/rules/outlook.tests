@@ -26,8 +26,8 @@ test "a new town's load is reported against the old line that it fills" {
   before = Outlook(Company())
   after = Outlook(Company().supposing([:line(:alderby_kingsmead, some(:timber))]))
 
-  // Alderby alone has about 6,050 people in year 20, who want 1,380 W each.
-  expect overloads(before, after) == [Overload { route: :heron_alderby, year: 1, was: 20 }]
+  // Storms cost Alderby three years' growth. It has about 5,770 people in year 22, at 1,420 W each.
+  expect overloads(before, after) == [Overload { route: :heron_alderby, year: 1, was: 22 }]
   expect overloads(before, before).is_empty()
-  expect before.year_short(:alderby) == 20 and before.year_short(:kingsmead) is none
+  expect before.year_short(:alderby) == 22 and before.year_short(:kingsmead) is none
 }

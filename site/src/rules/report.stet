@@ -5,6 +5,7 @@ import ../power/grid { Grid, Junction, Line, megawatt }
 import ./billing { Bill, watt_hours_per_unit }
 import ./calendar { Period, Year }
 import ./catalog { Wire }
+import ./storm
 import ./valley { Place, Route }
 import ./works { Works }
 
@@ -79,21 +80,67 @@ pub spec fn is_within_ratings(flow: Flow, works: Works) -> Bool {
     })
 }
 
-// `lit` counts the people who have light, which goes by the share of the evening's demand that's
-// met.
-pub data Account { town: Place, people: Size, lit: Size, units_wanted: Int, bill: Bill }
+// A line that a storm has felled, and how each day goes until it's back.
+pub type Outage {
+  pub readonly route: Route,
+  pub readonly days: Size,
+  pub readonly repair: Size,
+  pub readonly flows: Day,
+}
+  claim @days == 30 or @days == 60
+  // A fallen line carries nothing.
+  claim every period: Period { @flows.during(period).carried[Int(@route)] == 0 }
 
-pub spec fn is_lit_by(account: Account, evening: Flow) -> Bool {
-  (got, wanted) =
-    (evening.delivered[Int(account.town)], evening.grid.junctions[Int(account.town)].demand)
-  account.lit <= account.people
-    and account.lit == if got == 0 { 0 } else { account.people * got / wanted }
-    and if account.people > 0 and wanted > 0 { account.is_fully_lit() == (got == wanted) }
+// The outage is what this year's storm does to these works, whose ordinary days are `flows`.
+pub spec fn is_storm_of(outage: Outage?, flows: Day, works: Works, year: Year) -> Bool {
+  is_storm_year = year is 9 | 13 | 20 | 29
+  down = outage
+    else return not is_storm_year or (every route: Route { not storm.is_exposed(works, route) })
+
+  is_storm_year
+    and storm.is_worst(works, flows.evening, down.route)
+    and is_outage_of(down, flows, works)
 }
 
+// On the storm's days, the grid is the ordinary one without the fallen line.
+pub spec fn is_outage_of(down: Outage, flows: Day, works: Works) -> Bool {
+  wire = works.wire(down.route) else return false
+  down.days == (if wire == :timber { 60 } else { 30 })
+    and 10 * down.repair == wire.price_per_km * down.route.km
+    and (every period: Period {
+      storm.lacks_only(down.flows.during(period).grid, flows.during(period).grid, down.route)
+    })
+}
+
+// `lit` counts the people who have light, which goes by the share of the ordinary evening's demand
+// that's met. `lit_in_storm` goes by the storm's evening, and is the same if no line falls.
+pub data Account {
+  town: Place,
+  people: Size,
+  lit: Size,
+  lit_in_storm: Size,
+  units_wanted: Int,
+  bill: Bill,
+  units_lost: Size,
+}
+
+pub spec fn is_lit_by(account: Account, lit: Int, evening: Flow) -> Bool {
+  (got, wanted) =
+    (evening.delivered[Int(account.town)], evening.grid.junctions[Int(account.town)].demand)
+  lit <= account.people
+    and lit == if got == 0 { 0 } else { account.people * got / wanted }
+    and if account.people > 0 and wanted > 0 { (lit == account.people) == (got == wanted) }
+}
+
+pub spec fn storm_evening(flows: Day, outage: Outage?) -> Flow {
+  if outage is some(down) { down.flows.evening } else { flows.evening }
+}
+
+// `flows` are for the ordinary days.
 pub type Report {
   pub readonly year: Year,
   pub readonly flows: Day,
+  pub readonly outage: Outage?,
   pub readonly accounts: List<Account>,
   pub readonly fuel: Int,
   pub readonly upkeep: Int,
@@ -102,10 +149,19 @@ pub type Report {
   claim @accounts.size == valley.towns.size
   claim every i, account in @accounts { account.town == valley.towns[i] }
   // A town is billed for each whole unit that reached it, and for nothing else.
-  claim every account in @accounts { account.bill.units == units_received(@flows, account.town) }
-  claim every account in @accounts { is_lit_by(account, @flows.evening) }
+  claim every account in @accounts {
+    account.bill.units == units_received(@flows, @outage, account.town)
+  }
+  // It's compensated for each whole unit that a storm cost it, whatever other towns gained.
+  claim every account in @accounts {
+    account.units_lost == units_missed(@flows, @outage, account.town)
+  }
+  claim every account in @accounts { is_lit_by(account, account.lit, @flows.evening) }
+  claim every account in @accounts {
+    is_lit_by(account, account.lit_in_storm, storm_evening(@flows, @outage))
+  }
   // Fuel is paid for just what each generator made.
-  claim @fuel == Place.all.sum(place => fuel_burned(@flows, place))
+  claim @fuel == Place.all.sum(place => fuel_burned(@flows, @outage, place))
 
 pub fn Report.new(works: Works, census: Census, year: Year) -> Report {
   proved require lists_the_towns(census)
@@ -116,11 +172,16 @@ pub fn Report.new(works: Works, census: Census, year: Year) -> Report {
 
   claim every period: Period { is_within_ratings(result.flows.during(period), works) }
 
+  claim is_storm_of(result.outage, result.flows, works, year)
+  claim if result.outage is some(down) {
+    every period: Period { is_within_ratings(down.flows.during(period), works) }
+  }
+
   claim every account in result.accounts { census.get(account.town) == account.people }
 
   // No power goes to a place that has no bill.
   claim every place: Place {
-    place.is_town() or watt_hours_received(result.flows, place) == 0
+    place.is_town() or watt_hours_received(result.flows, result.outage, place) == 0
   }
 
   flows = Day {
@@ -129,28 +190,47 @@ pub fn Report.new(works: Works, census: Census, year: Year) -> Report {
     night: flow_for(works, census, year, :night),
   }
 
-  accounts = valley.towns.map(town => flows.account(town, census[town]))
-  Report { year, flows, accounts, fuel: flows.fuel(), upkeep: works.upkeep() }
+  outage = outage_in(year, works, flows)
+  Report {
+    year,
+    flows,
+    outage,
+    accounts: valley.towns.map(town => account_for(flows, outage, town, census[town])),
+    fuel: fuel_for(flows, outage),
+    upkeep: works.upkeep(),
+  }
 }
 
-pub spec fn watt_hours_received(flows: Day, town: Place) -> Int {
+pub spec fn received_daily(flows: Day, town: Place) -> Int {
   at = Int(town)
-  365 * (
-    10 * flows.day.delivered[at] + 5 * flows.evening.delivered[at] + 9 * flows.night.delivered[at]
-  )
+  10 * flows.day.delivered[at] + 5 * flows.evening.delivered[at] + 9 * flows.night.delivered[at]
 }
 
-pub spec fn units_received(flows: Day, town: Place) -> Int {
-  watt_hours_received(flows, town) / 1_000_000
+pub spec fn watt_hours_received(flows: Day, outage: Outage?, town: Place) -> Int {
+  down = outage else return 365 * received_daily(flows, town)
+  (365 - down.days) * received_daily(flows, town) + down.days * received_daily(down.flows, town)
+}
+
+pub spec fn units_received(flows: Day, outage: Outage?, town: Place) -> Int {
+  watt_hours_received(flows, outage, town) / 1_000_000
+}
+
+// The whole units by which a town's year falls short of one with no storm.
+pub spec fn units_missed(flows: Day, outage: Outage?, town: Place) -> Int {
+  max(0, 365 * received_daily(flows, town) - watt_hours_received(flows, outage, town)) / 1_000_000
 }
 
 // In whole dollars.
-pub spec fn fuel_burned(flows: Day, place: Place) -> Int {
-  365
-    * (
-      10 * burning(flows.day, place) + 5 * burning(flows.evening, place)
-        + 9 * burning(flows.night, place)
-    ) / 1_000_000
+pub spec fn fuel_burned(flows: Day, outage: Outage?, place: Place) -> Int {
+  down = outage else return 365 * burned_daily(flows, place) / 1_000_000
+  ((365 - down.days) * burned_daily(flows, place) + down.days * burned_daily(down.flows, place))
+    / 1_000_000
+}
+
+pub spec fn burned_daily(flows: Day, place: Place) -> Int {
+  10 * burning(flows.day, place)
+    + 5 * burning(flows.evening, place)
+    + 9 * burning(flows.night, place)
 }
 
 pub spec fn burning(flow: Flow, place: Place) -> Int {
@@ -158,15 +238,28 @@ pub spec fn burning(flow: Flow, place: Place) -> Int {
 }
 
 pub fn Report.sales(self) -> Int {
-  claim result == 70 * valley.towns.sum(town => units_received(@flows, town))
+  claim result == 70 * valley.towns.sum(town => units_received(@flows, @outage, town))
 
   @accounts.sum(account => account.bill.dollars)
 }
 
-pub fn Report.profit(self) -> Int {
-  claim result == 70 * valley.towns.sum(town => units_received(@flows, town)) - @fuel - @upkeep
+pub fn Report.repair(self) -> Int { @outage?.repair else 0 }
 
-  @sales() - @fuel - @upkeep
+pub fn Report.compensation(self) -> Int {
+  claim result == 200 * valley.towns.sum(town => units_missed(@flows, @outage, town))
+
+  @accounts.sum(account => account.compensation())
+}
+
+pub fn Report.profit(self) -> Int {
+  claim result
+    == 70 * valley.towns.sum(town => units_received(@flows, @outage, town))
+      - @fuel
+      - @upkeep
+      - (@outage?.repair else 0)
+      - 200 * valley.towns.sum(town => units_missed(@flows, @outage, town))
+
+  @sales() - @fuel - @upkeep - @repair() - @compensation()
 }
 
 pub fn Report.people(self) -> Int { @accounts.sum(account => account.people) }
@@ -182,19 +275,27 @@ pub fn Report.account(self, place: Place) -> Account? {
   @accounts.first_where(account => account.town == place)
 }
 
-pub fn Account.is_fully_lit(self) -> Bool { @lit == @people }
+pub fn Account.is_fully_lit(self) -> Bool {
+  claim result == (@lit == @people)
 
-// Newcomers only move in beside people who have light.
+  @lit == @people
+}
+
+pub fn Account.compensation(self) -> Size { @units_lost * billing.compensation_per_unit }
+
+// Newcomers only move in beside people who have light, and keep it through any storm.
 pub fn Account.newcomers(self) -> Size {
-  claim if @town.is_town() { @lit * 4 / 100 <= result <= @lit * 6 / 100 }
+  spec fewer = min(@lit, @lit_in_storm)
+  claim if @town.is_town() { fewer * 4 / 100 <= result <= fewer * 6 / 100 }
 
-  @lit * @town.growth / 100
+  min(@lit, @lit_in_storm) * @town.growth / 100
 }
 
 pub fn Report.next_census(self) -> Census {
   claim lists_the_towns(result)
   claim every account in @accounts {
-    result.get(account.town) == account.people + account.lit * account.town.growth / 100
+    result.get(account.town)
+      == account.people + min(account.lit, account.lit_in_storm) * account.town.growth / 100
   }
 
   prove every account in @accounts { account.town.is_town() }
@@ -234,35 +335,75 @@ fn grid_for(works: Works, census: Census, year: Year, period: Period) -> Grid {
   Grid { junctions, lines }
 }
 
-fn Day.account(self, town: Place, people: Size) -> Account {
-  claim result.town == town and result.bill.units == units_received(self, town)
-  claim result.people == people and is_lit_by(result, @evening)
+fn outage_in(year: Year, works: Works, flows: Day) -> Outage? {
+  claim is_storm_of(result, flows, works, year)
 
-  at = Int(town)
-  peak = @evening.grid.junctions[at].demand
-  Account {
-    town,
-    people,
-    lit: if peak == 0 { 0 } else { people * @evening.delivered[at] / peak },
-    units_wanted: @watt_hours(flow => flow.grid.junctions[at].demand) / watt_hours_per_unit,
-    bill: Bill.for_energy(@watt_hours(flow => flow.delivered[at])),
+  if not calendar.has_storm(year) { return none }
+  route = try storm.line_to_fall(works, flows.evening)
+  wire = works.wire(route) else panic("only a line can fall")
+  Outage {
+    route,
+    days: catalog.days_down(wire),
+    repair: storm.repair_price(route, wire),
+    flows: Day {
+      day: storm.flow_without(flows.day, route),
+      evening: storm.flow_without(flows.evening, route),
+      night: storm.flow_without(flows.night, route),
+    },
   }
 }
 
-fn Day.fuel(self) -> Int {
-  claim result == Place.all.sum(place => fuel_burned(self, place))
+fn account_for(flows: Day, outage: Outage?, town: Place, people: Size) -> Account {
+  claim result.town == town and result.bill.units == units_received(flows, outage, town)
+  claim result.units_lost == units_missed(flows, outage, town)
+  claim result.people == people and is_lit_by(result, result.lit, flows.evening)
+  claim is_lit_by(result, result.lit_in_storm, storm_evening(flows, outage))
 
-  Place.all.sum(place => @fuel_bill(place))
+  at = Int(town)
+  lit = people_lit(flows.evening, town, people)
+  wanted = over_the_year(flows, outage, flow => flow.grid.junctions[at].demand)
+  received = over_the_year(flows, outage, flow => flow.delivered[at])
+  without_storm = over_the_year(flows, none, flow => flow.delivered[at])
+  Account {
+    town,
+    people,
+    lit,
+    lit_in_storm: if outage is some(down) {
+      people_lit(down.flows.evening, town, people)
+    } else {
+      lit
+    },
+    units_wanted: wanted / watt_hours_per_unit,
+    bill: Bill.for_energy(received),
+    units_lost: max(0, without_storm - received) / watt_hours_per_unit,
+  }
 }
 
-fn Day.fuel_bill(self, place: Place) -> Int {
-  claim result == fuel_burned(self, place)
+fn people_lit(evening: Flow, town: Place, people: Size) -> Size {
+  peak = evening.grid.junctions[Int(town)].demand
+  if peak == 0 { 0 } else { people * evening.delivered[Int(town)] / peak }
+}
+
+fn fuel_for(flows: Day, outage: Outage?) -> Int {
+  claim result == Place.all.sum(place => fuel_burned(flows, outage, place))
+
+  Place.all.sum(place => fuel_bill(flows, outage, place))
+}
+
+fn fuel_bill(flows: Day, outage: Outage?, place: Place) -> Int {
+  claim result == fuel_burned(flows, outage, place)
 
   at = Int(place)
-  @watt_hours(flow => flow.generated[at] * flow.grid.junctions[at].cost) / watt_hours_per_unit
+  over_the_year(flows, outage, flow => flow.generated[at] * flow.grid.junctions[at].cost)
+    / watt_hours_per_unit
 }
 
-// Adds up some watts over all the hours of a year.
+// Adds up some watts over all the hours of a year, on both kinds of day.
+fn over_the_year(flows: Day, outage: Outage?, watts: fn(Flow) -> Int) -> Int {
+  down = outage else return 365 * flows.watt_hours(watts)
+  (365 - down.days) * flows.watt_hours(watts) + down.days * down.flows.watt_hours(watts)
+}
+
 fn Day.watt_hours(self, watts: fn(Flow) -> Int) -> Int {
-  365 * Period.all.sum(period => period.hours * watts(@during(period)))
+  Period.all.sum(period => period.hours * watts(@during(period)))
 }

@@ -95,7 +95,9 @@ test "when a line can't bring each town a quarter, all get the same fraction, sm
   lines = [timber(:alderby_kingsmead), timber(:alderby_millbeck), timber(:millbeck_slatewell)]
   flow = evening_after(years(14) + [Move.build(lines)])
   expect readings.carried(flow, :heron_alderby) == 8 * megawatt
-  expect kilowatts(flow, [:alderby, :millbeck, :slatewell, :kingsmead]) == [1279, 809, 4024, 1888]
+
+  // After two storms, Alderby wants 5.51 MW. The others want 3.84, 19.096 and 8.96.
+  expect kilowatts(flow, [:alderby, :millbeck, :slatewell, :kingsmead]) == [1178, 821, 4084, 1916]
 }
 
 test "beyond what they're owed, towns take each quarter in the order of their bills" {

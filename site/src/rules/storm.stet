@@ -1,7 +1,8 @@
-// Which line a storm fells.
+// Which line a storm fells, and what it costs to repair.
 import ../power/dispatch { dispatch }
 import ../power/flow { Flow }
 import ../power/grid { Grid }
+import ./catalog { Wire }
 import ./valley { Route }
 import ./works { Works }
 
@@ -77,3 +78,5 @@ pub fn line_to_fall(works: Works, evening: Flow) -> Route? {
   worst = try losses.max()
   exposed[try losses.find_where(loss => loss >= worst - tie)]
 }
+
+pub fn repair_price(route: Route, wire: Wire) -> Size { works.line_price(route, wire) / 10 }

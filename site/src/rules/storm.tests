@@ -1,7 +1,10 @@
-import ../player { timber }
-import ./report { Report }
+import ../player { in_first_storm, loop_by_high_fold, timber, years }
+import ./readings
+import ./replay { Replay }
+import ./report { Account, Outage, Report }
 import ./valley { Place }
 import ./works { Order }
+import ./calendar
 
 // The line that would fall in year 1, when each person wants just 1 kW.
 fn felled(orders: [Order], people: [(Place, Size)] = []) -> Route? {
@@ -41,4 +44,97 @@ test "of tied lines that are as long as each other, the first by its name on the
   ]
   expect felled(idle[..3]) == Route.gale_slatewell
   expect felled(idle) == Route.barley_saltmouth
+}
+
+// The reports for years 9 and 10, after these purchases in year 9.
+fn first_storm(orders: List<Order>) -> (Report, Report) {
+  replay = Replay(in_first_storm(orders))
+  expect replay.refusals.is_empty()
+  var company = copy replay.company
+  (company.run_year(), company.run_year())
+}
+
+fn outage_of(year: Report) -> Outage { year.outage else panic("nothing fell") }
+fn account_of(year: Report, town: Place) -> Account { year.account(town) else panic("no town") }
+
+fn gained(years: (Report, Report), town: Place) -> Int {
+  account_of(years.1, town).people - account_of(years.0, town).people
+}
+
+fn kilowatts(watts: Int) -> Int { (watts + 500) / 1000 }
+
+test "the only line falls, and Alderby is dark for 60 days and doesn't grow" {
+  expect Replay(years(8)).company.cash == 12_635_204
+  (year, next) = first_storm([])
+  (down, alderby) = (outage_of(year), account_of(year, :alderby))
+  expect (down.route, down.days) == (:heron_alderby, 60)
+  expect calendar.Period.all.all(period => down.flows.during(period).delivered.sum() == 0)
+  expect (alderby.bill.units, alderby.units_lost) == (20_739, 4_079)
+  expect (year.sales(), year.fuel, year.upkeep) == (1_451_730, 82_959, 648_000)
+  expect (year.repair(), year.compensation(), year.profit()) == (120_000, 815_800, -215_029)
+  expect (year.lit(), next.lit(), account_of(next, :alderby).people) == (3_542, 3_542, 3_542)
+  expect next.outage is none
+}
+
+test "a diesel set that's idle on ordinary days carries part of a town through the storm" {
+  (year, next) = first_storm([:plant(:alderby, 1)])
+  alderby = account_of(year, :alderby)
+  expect calendar.Period.all.all(
+    period => readings.generated(year.flows.during(period), :alderby) == 0
+  )
+  expect readings.generated(outage_of(year).flows.evening, :alderby) == 2_000_000
+  expect (alderby.bill.units, alderby.compensation()) == (23_538, 256_200)
+  expect (gained((year, next), :alderby), year.profit()) == (86, 264_644)
+}
+
+test "steel is back in 30 days, and great pylons cost nothing" {
+  (steel, _) = first_storm([:line(:heron_alderby, some(:steel))])
+  expect (outage_of(steel).days, steel.repair(), steel.compensation()) == (30, 456_000, 407_800)
+
+  (pylons, next) = first_storm([:line(:heron_alderby, some(:pylons))])
+  expect pylons.outage is none and (pylons.repair(), pylons.compensation()) == (0, 0)
+  expect gained((pylons, next), :alderby) == 177
+}
+
+test "a loop loses its longest line, and no power" {
+  (year, _) = first_storm(loop_by_high_fold)
+  down = outage_of(year)
+  expect down.route == :heron_fold
+  expect kilowatts(readings.carried(down.flows.evening, :heron_alderby)) == 5_269
+  expect kilowatts(readings.arriving(down.flows.evening, :fold_alderby, :high_fold)) == 1_160
+  expect (year.repair(), year.compensation(), year.profit()) == (200_000, 0, 1_116_512)
+}
+
+test "the worst line to lose isn't the busiest, and a town that gains offsets no other's loss" {
+  (year, next) = first_storm(loop_by_high_fold + [timber(:alderby_kingsmead)])
+  (down, evening) = (outage_of(year), year.flows.evening)
+  expect down.route == :alderby_kingsmead
+  expect readings.carried(evening, :heron_alderby) > readings.carried(evening, down.route)
+  expect account_of(year, :kingsmead).compensation() == 1_490_800
+  expect [evening, down.flows.evening].map(flow => kilowatts(readings.delivered(flow, :alderby)))
+    == [4_051, 4_109]
+  expect account_of(year, :alderby).compensation() == 0 and year.compensation() == 1_490_800
+  expect (gained((year, next), :kingsmead), gained((year, next), :alderby)) == (0, 174)
+}
+
+test "the longer of the dam's two lines falls, and the towns share what the other can carry" {
+  (year, _) =
+    first_storm([timber(:heron_thornby), timber(:thornby_kingsmead), timber(:alderby_kingsmead)])
+  down = outage_of(year)
+  expect [Route.heron_alderby, :heron_thornby].map(
+    route => kilowatts(loss_without(year.flows.evening, route))
+  ) == [4_000, 4_000]
+  expect down.route == :heron_thornby and readings.is_full(down.flows.evening, :heron_alderby)
+
+  towns = [Place.alderby, :thornby, :kingsmead]
+  expect towns.map(town => kilowatts(readings.delivered(down.flows.evening, town)))
+    == [2_896, 1_044, 4_060]
+  expect towns.map(town => account_of(year, town).units_lost) == [826, 462, 1_554]
+  expect year.compensation() == 568_400
+}
+
+test "a storm can overdraw the company" {
+  // This leaves $35,204, and the sets are too far from Alderby to help it.
+  replay = Replay(in_first_storm([:plant(:gale_moor, 1), :plant(:thornby, 1)]) + years(1))
+  expect replay.refusals.is_empty() and replay.company.cash < 0
 }

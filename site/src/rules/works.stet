@@ -189,5 +189,5 @@ pub fn Works.upkeep(self) -> Size {
   (lines + plants) * upkeep_percent / 100
 }
 
-fn line_price(route: Route, wire: Wire?) -> Size { route.km * (wire?.price_per_km else 0) }
+pub fn line_price(route: Route, wire: Wire?) -> Size { route.km * (wire?.price_per_km else 0) }
 fn plant_price(place: Place, units: Size) -> Size { units * (place.plant?.price else 0) }
