@@ -1,3 +1,4 @@
+import site
 import widgets/dialog
 import widgets/shortcuts
 import ./commands
@@ -12,8 +13,11 @@ import ./panels/plan { Plan }
 import ./panels/timeline { Timeline }
 import ./panels/top_bar { TopBar }
 
-// Starting over erases the game, so no control does it unless the player has just agreed.
-claim before game.start_over() { dialog.confirm returned true }
+// A preview can take over 200 dispatches, which are several times faster as Wasm.
+const config = site.Config { wasm: ["site/src/power/dispatch"] }
+
+// Starting over erases the game, so the only way to do it is the one that asks the player first.
+claim never uses game.start_over except [top_bar.ask_to_start_over]
 
 view Page() {
   var listener = shortcuts.Listener()

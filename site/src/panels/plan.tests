@@ -1,5 +1,8 @@
 import test_tabs { css, open_tab }
-import ../player { open_after, spot, standing, years }
+import ../format
+import ../player { open_after, spot, standing, timber, years }
+import ../rules/model { Model }
+import ../rules/valley { Route }
 
 with test_tabs
 
@@ -166,4 +169,18 @@ test "the preview warns of an expensive line that would overload an old one" {
     "It takes light from Alderby and Kingsmead.",
     "By itself, it leaves you poorer at the end.",
   ]
+}
+
+// The page's solver is Wasm, and the model's is native.
+test "with every route strung, the preview agrees with a plain model through every storm" {
+  set_time_limit(240s)
+  tab = open_tab("/")
+  for route in Route.all {
+    tab.press_in(spot(route.from.title), "enter")
+    tab.press_in(spot(route.title()), "enter")
+  }
+
+  ended = Model().having(Route.all.map(timber)).after_years(30)
+  expect tab.texts(css(".figures b"))[2..]
+    == [format.money(ended.cash), format.count(ended.books().lit.sum())]
 }

@@ -10,6 +10,8 @@ import ./notices { Notices }
 pub action ask_to_start_over() {
   skip if running
 
+  claim before game.start_over() { dialog.confirm returned true }
+
   is_sure = await dialog.confirm(
     "Start a new game?",
     detail: "This company will be gone for good.",

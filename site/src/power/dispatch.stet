@@ -31,7 +31,7 @@ pub fn dispatch(grid: Grid) -> Flow {
   Flow.toward(grid, cheapest_target(grid))
 }
 
-fn cheapest_target(grid: Grid) -> Target {
+export fn cheapest_target(grid: Grid) -> Target {
   circuit = Circuit(grid)
   bids = bids_of(grid, fair_shares(grid, circuit))
   amounts = simplex.maximize(bids.map(bid => bid.choice), laws(grid, circuit, bids))
