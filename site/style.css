@@ -28,6 +28,12 @@
   --shade: #0a1030; --darkness: 76%; --starlight: 0.9; --lamplight: 1;
 }
 
+/* A storm hides the sun and the stars, and takes the color out of the light. */
+.stormy { --sun: transparent; --starlight: 0; }
+.stormy.time-day { --zenith: #566173; --horizon: #9aa6b3; --shade: #27323f; --darkness: 55%; --lamplight: 0.3; }
+.stormy.time-evening { --zenith: #2b2d47; --horizon: #77687c; --shade: #1a1d36; --darkness: 68%; }
+.stormy.time-night { --zenith: #05070f; --horizon: #1c2440; --shade: #070b1e; --darkness: 82%; }
+
 /* A painted shape sets --color to how it looks at noon, and is shaded for the time of day. */
 :where(.paint) {
   --shaded: color-mix(in oklab, var(--color), var(--shade) var(--darkness));

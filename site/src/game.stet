@@ -41,15 +41,22 @@ pub live preview = if @plan.is_empty() { none } else { some(Outlook.with_plan(@c
 pub var selection: Subject? = none
 pub var period = Period.evening
 var year_ahead: Year = 1
+var wants_storm = false
 live year = max(@year_ahead, @company.year())
 pub live shown = @preview else @outlook
 pub live works = @shown.works
 pub live report = @shown.in_year(@year)
-pub live flow = @report.flows.during(@period)
-pub live flow_without_plan = @outlook.in_year(@year).flows.during(@period)
+pub live in_storm = @wants_storm and calendar.has_storm(@year)
+pub live fallen: Route? = if @in_storm { @report.outage?.route } else { none }
+pub live flow = @report.flow(@period, @in_storm)
+pub live flow_without_plan = @outlook.in_year(@year).flow(@period, @in_storm)
+
+// The time of day that's shown, for use in a sentence.
+pub live moment = if @in_storm { "the storm’s {@period.name}" } else { "the {@period.name}" }
 
 pub fn select(subject: Subject?) { @selection = subject }
 pub fn show_period(chosen: Period) { @period = chosen }
+pub fn show_storm(is_wanted: Bool) { @wants_storm = is_wanted }
 pub fn look_at(chosen: Year) { @year_ahead = chosen }
 pub fn look_at_present() { @year_ahead = 1 }
 
@@ -75,6 +82,7 @@ pub live can_run_year = @plan.is_empty() and not @company.is_finished()
 pub fn run_year() {
   if not @can_run_year { return }
   record(:run_year)
+  @wants_storm = false
   if @company.is_finished() { @selection = none }
 }
 
@@ -91,6 +99,7 @@ pub fn start_over() {
   save([])
   @has_lost_save = false
   @selection = none
+  @wants_storm = false
 }
 
 fn record(move: Move) { save(@saved.value.moves + [move]) }

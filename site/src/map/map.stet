@@ -6,9 +6,10 @@ import ./layout
 import ./places { Buildings, PlaceLabels }
 import ./routes { Network, RouteButtons, Surveys }
 import ./scenery { Scenery }
+import ./weather { StormWeather }
 
 pub view ValleyMap() {
-  <section class="map time-{game.period.name}" aria-label="The valley">
+  <section class="map time-{game.period.name}" class.stormy={game.in_storm} aria-label="The valley">
     <Frame><Picture/></Frame>
     <div class="segmented periods" role="group" aria-label="Time of day">
       for period in Period.all {
@@ -24,6 +25,7 @@ pub view ValleyMap() {
 view Picture() {
   <div class="picture">
     <Scenery/>
+    if game.in_storm { <StormWeather/> }
     <svg
       class="network"
       viewBox="0 0 {layout.width} {layout.height}"
@@ -45,7 +47,17 @@ view Banners() {
     if game.preview is not none {
       <p class="banner previewing"><span>"Preview: not built yet"</span></p>
     }
-    if calendar.event_in(game.report.year) is some(happening) {
+    if calendar.has_storm(game.report.year) {
+      <label class="banner">
+        <input
+          type="checkbox"
+          role="switch"
+          checked={game.in_storm}
+          on.change={game.show_storm(checked)}
+        />
+        "Show the storm"
+      </label>
+    } else if calendar.event_in(game.report.year) is some(happening) {
       <p class="banner"><span>{happening.title}</span></p>
     }
     if game.report.year > game.company.year() {

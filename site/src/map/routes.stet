@@ -5,7 +5,7 @@ import ../rules/readings
 import ../rules/valley { Place, Route }
 import ./hotspot { Hotspot }
 import ./layout { position }
-import ./wire { FlowTag, PowerLine, Terminal }
+import ./wire { FallenLine, FallenTag, FlowTag, PowerLine, Terminal }
 
 // To keep the map clear, an empty route only has a button if it leads from the network or the
 // selection.
@@ -42,15 +42,26 @@ pub view Network() {
 }
 
 view Line(route: Route, kind: Wire) {
+  live is_planned = game.company.works.wire(route) != kind
+
   <g data-line={route.name}>
-    <PowerLine
-      from={position(route.from)}
-      to={position(route.to)}
-      wire={kind}
-      watts={readings.carried(game.flow, route)}
-      load={readings.load(game.flow, route)}
-      is_planned={game.company.works.wire(route) != kind}
-    />
+    if game.fallen == route {
+      <FallenLine
+        from={position(route.from)}
+        to={position(route.to)}
+        wire={kind}
+        is_planned={@is_planned}
+      />
+    } else {
+      <PowerLine
+        from={position(route.from)}
+        to={position(route.to)}
+        wire={kind}
+        watts={readings.carried(game.flow, route)}
+        load={readings.load(game.flow, route)}
+        is_planned={@is_planned}
+      />
+    }
   </g>
 }
 
@@ -69,7 +80,13 @@ pub view RouteButtons() {
   }
   for route in @routes {
     <Hotspot subject={:route(route)} label={route.title()} on.press={game.pick_route(route)}>
-      if @offered.has(route) { <Plus route={route}/> } else { <LineTag route={route}/> }
+      if @offered.has(route) {
+        <Plus route={route}/>
+      } else if game.fallen == route {
+        <FallenTag from={position(route.from)} to={position(route.to)}/>
+      } else {
+        <LineTag route={route}/>
+      }
     </Hotspot>
   }
 }

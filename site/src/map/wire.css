@@ -1,6 +1,6 @@
 .easy { --tone: var(--easy); }
 .strained { --tone: var(--strained); }
-.full { --tone: var(--full); }
+.full, .fallen { --tone: var(--full); }
 
 .timber { --gauge: 1.6px; --tower: #e0b583; }
 .steel { --gauge: 2.6px; --tower: #c5d0dc; }
@@ -18,6 +18,7 @@
 .halo { stroke: #10152a55; stroke-width: calc(var(--gauge) + 3px); }
 .full .halo { stroke: #c81e0a66; stroke-width: calc(var(--gauge) + 7px); }
 .planned .halo { stroke: #3cc3ff66; stroke-width: calc(var(--gauge) + 8px); }
+.frayed { stroke: var(--lamp); stroke-width: 2; stroke-linecap: round; }
 
 .current {
   stroke: var(--lamp);

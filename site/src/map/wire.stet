@@ -56,6 +56,30 @@ pub view PowerLine(
   </g>
 }
 
+// The towers have toppled away from each other, and the wire trails on the ground from each end.
+pub view FallenLine(from: Point, to: Point, wire: Wire, is_planned: Bool) {
+  <g class="power-line fallen {wire.name}" class.planned={is_planned}>
+    <FallenHalf end={from} other_end={to} wire={wire} lean={48.0}/>
+    <FallenHalf end={to} other_end={from} wire={wire} lean={78.0}/>
+  </g>
+}
+
+// `lean` is in degrees from upright.
+view FallenHalf(end: Point, other_end: Point, wire: Wire, lean: F64) {
+  live foot = end.toward(other_end, 1.0 / F64(spans))
+  live tip = end.toward(other_end, 0.43).moved(0.0, 3.0)
+  live path = "M {end.moved(0.0, -terminal_height).svg()} Q {end.toward(@foot, 0.4).moved(0.0, 10.0).svg()} {@foot.moved(0.0, 4.0).svg()} T {@tip.svg()}"
+
+  <path
+    class="tower"
+    d={tower_shape(wire)}
+    transform="translate({@foot.svg()}) rotate({if end.x < other_end.x { -lean } else { lean }})"
+  />
+  <path class="halo" d={@path}/>
+  <path class="wire" d={@path}/>
+  <path class="frayed" d="M {@tip.svg()} m -5 -5 l 10 10 m 0 -10 l -10 10"/>
+}
+
 // The pole at a junction, where its wires meet.
 pub view Terminal(at: Point) {
   <g class="terminal" transform="translate({at.svg()})">
@@ -113,6 +137,13 @@ pub view FlowTag(from: Point, to: Point, watts: Int, load: F64, was: Int? = none
     if was is some(before) and change_from(before, watts) is some(change) {
       <text class="was" y="-15">{change}</text>
     }
+  </g>
+}
+
+pub view FallenTag(from: Point, to: Point) {
+  <g class="tag fallen" transform="translate({tag_position(from, to).svg()})">
+    <rect x="-28" y="-11" width="56" height="22" rx="11"/>
+    <text y="5">"down"</text>
   </g>
 }
 

@@ -149,7 +149,7 @@ view Generators() {
     }
   </data_table.Table>
   <small>
-    "These are for the {game.period.name}. The cheapest run first, and are cut back when a line would overload."
+    "These are for {game.moment}. The cheapest run first, and are cut back when a line would overload."
   </small>
 }
 
@@ -162,11 +162,11 @@ view Lines() {
     wire = try game.works.wire(route)
     LineRow {
       route: route.title(),
-      wire: wire.title,
+      wire: if game.fallen == route { "{wire.title} (down)" } else { "{wire.title}" },
       ohms: route.ohms(wire),
       watts: readings.carried(game.flow, route).abs(),
       load: readings.load(game.flow, route),
-      year_full: game.shown.year_full(route),
+      year_full: game.shown.year_full(route, counts_storms: game.in_storm),
     }
   })
 
@@ -191,6 +191,7 @@ view Lines() {
     }
   </data_table.Table>
   <small>
-    "These are for the {game.period.name}. A path with half the resistance takes twice the current."
+    "These are for {game.moment}. A path with half the resistance takes twice the current."
+    if game.in_storm { " The year when a line is first full counts storms too." }
   </small>
 }

@@ -29,12 +29,16 @@ pub view Inspector(subject: Subject) {
 }
 
 view RouteDetails(route: Route) {
-  <p class="summary">"{route.km} km. {describe_line(game.flow, route)}"</p>
+  <p class="summary">"{route.km} km. {describe_line(game.flow, route, game.fallen == route)}"</p>
   if not game.company.is_finished() { <WireChoices route={route}/> }
 }
 
-fn describe_line(flow: Flow, route: Route) -> Text {
+fn describe_line(flow: Flow, route: Route, is_fallen: Bool) -> Text {
   (watts, limit) = (readings.carried(flow, route), readings.limit(flow, route))
+  if is_fallen {
+    return "The storm has brought it down, so it carries nothing."
+  }
+
   if limit == 0 { return "There’s no line here." }
   if watts.abs() < readings.negligible { return "It carries nothing." }
 

@@ -15,7 +15,10 @@ pub view MeritOrder() {
     <section class="panel merit" aria-label="Cheapest first">
       <header>
         <h2>"Cheapest first"</h2>
-        <small class="muted">"{game.period.title}, year {game.report.year}"</small>
+        <small class="muted">
+          if game.in_storm { "Storm {game.period.name}" } else { "{game.period.title}" }
+          ", year {game.report.year}"
+        </small>
       </header>
       <ul>
         for plant in @owned.sorted_by(each => calendar.fuel_price(each, game.report.year)) {

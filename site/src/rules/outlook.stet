@@ -79,12 +79,13 @@ pub fn Outlook.in_year(self, year: Year) -> read Report {
 
 pub fn Outlook.ending(self) -> Record { @records[calendar.last_year - 1] }
 
-// The first year in which a line is full at some time of day.
-pub fn Outlook.year_full(self, route: Route, from: Year = 1) -> Year? {
-  @first_year(
-    from,
-    report => Period.all.any(period => readings.is_full(report.flows.during(period), route)),
-  )
+// The first year in which a line is full at some time of an ordinary day, or with `counts_storms`,
+// of any day.
+pub fn Outlook.year_full(self, route: Route, from: Year = 1, counts_storms: Bool = false) -> Year? {
+  @first_year(from, report => Period.all.any(period => {
+    readings.is_full(report.flows.during(period), route)
+      or (counts_storms and readings.is_full(report.flow(period, true), route))
+  }))
 }
 
 // The first year in which a town that the company has reached isn't fully lit.

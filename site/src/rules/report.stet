@@ -262,6 +262,11 @@ pub fn Report.profit(self) -> Int {
   @sales() - @fuel - @upkeep - @repair() - @compensation()
 }
 
+// With `in_storm`, this is for the days while a line is down, if the year has any.
+pub fn Report.flow(self, period: Period, in_storm: Bool) -> read Flow {
+  if in_storm and @outage is some(down) { down.flows.during(period) } else { @flows.during(period) }
+}
+
 pub fn Report.people(self) -> Int { @accounts.sum(account => account.people) }
 pub fn Report.lit(self) -> Int { @accounts.sum(account => account.lit) }
 
