@@ -9,9 +9,6 @@ import ./rules/valley { Place, Route }
 pub type Tone = good | warning | bad | plain
 pub data Note { tone: Tone, key text: Text }
 
-// The page shows power in steps of this many watts.
-const noticeable = 100_000
-
 pub fn about_plan(before: Outlook, after: Outlook) -> List<Note> {
   var notes = outlook.overloads(before, after).map(found => overload_note(found, before.now().year))
   notes.truncate(3)
@@ -40,7 +37,7 @@ fn cutbacks(before: Outlook, after: Outlook) -> List<Note> {
       readings.generated(was, place) - readings.generated(planned, place),
       readings.stranded(planned, place),
     )
-    if lost < noticeable { return none }
+    if lost < format.noticeable { return none }
     Note {
       tone: :bad,
       text: "With {full_lines(planned)} full, {place.title} is cut back by {format.megawatts(lost)} in the evening.",
@@ -128,7 +125,7 @@ fn shortage_note(flow: Flow, short: [Place], why: Str) -> List<Note> {
   if short.is_empty() { return [] }
 
   missing = short.sum(town => readings.demand(flow, town) - readings.delivered(flow, town))
-  [Note { tone: :bad, text: "You’re {amount(missing)} short in {titles(short)}. {why}" }]
+  [Note { tone: :bad, text: "You’re {format.amount(missing)} short in {titles(short)}. {why}" }]
 }
 
 fn stranding(flow: Flow) -> List<Note> {
@@ -165,9 +162,3 @@ fn next_trouble(ahead: Outlook, this_year: Year) -> List<Note> {
 }
 
 fn titles(places: [Place]) -> Text { format.list(places.map(place => Text(place.title))) }
-
-fn amount(watts: Int) -> Text {
-  if watts < noticeable { "{watts.ceil_div(1000)} kW" } else { format.megawatts(watts) }
-}
-
-expect [1, 26_000, 1_400_000].map(amount) == ["1 kW", "26 kW", "1.4 MW"]

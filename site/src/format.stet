@@ -1,9 +1,17 @@
 // How figures are written.
 
+// The page shows power in steps of this many watts.
+pub const noticeable = 100_000
+
 // Watts as megawatts to one decimal place, with no sign or unit.
 pub fn power(watts: Int) -> Text { tenths(watts.abs(), 100_000) }
 
 pub fn megawatts(watts: Int) -> Text { "{power(watts)} MW" }
+
+// Some power that's worth mentioning, however little it is.
+pub fn amount(watts: Int) -> Text {
+  if watts < noticeable { "{watts.ceil_div(1000)} kW" } else { megawatts(watts) }
+}
 
 pub fn money(dollars: Int) -> Text {
   thousands = (dollars.abs() + 500) / 1000
@@ -28,12 +36,13 @@ pub fn list(names: [Text]) -> Text {
   "{names[..names.size - 1].join(", ")} and {names[names.size - 1]}"
 }
 
-fn tenths(amount: Int, tenth: Int) -> Text {
-  count = (amount + tenth / 2) / tenth
+fn tenths(whole: Int, tenth: Int) -> Text {
+  count = (whole + tenth / 2) / tenth
   "{count / 10}.{count % 10}"
 }
 
 expect [0, 49_999, 50_000, -7_999_998].map(power) == ["0.0", "0.0", "0.1", "8.0"]
+expect [1, 26_000, 1_400_000].map(amount) == ["1 kW", "26 kW", "1.4 MW"]
 expect [-499, 308_799, 999_500, -12_340_000].map(money) == ["$0", "$309k", "$1.0M", "−$12.3M"]
 expect [70, 600, -600].map(money_change) == ["$0", "+$1k", "−$1k"]
 expect exact_money(-1234) == "−$1,234"

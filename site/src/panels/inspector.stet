@@ -5,6 +5,7 @@ import ../game { Subject }
 import ../power/flow { Flow }
 import ../rules/readings
 import ../rules/report { Account }
+import ../rules/storm
 import ../rules/valley { Place, Route }
 import ./shop { UnitChoices, WireChoices }
 
@@ -31,6 +32,24 @@ pub view Inspector(subject: Subject) {
 view RouteDetails(route: Route) {
   <p class="summary">"{route.km} km. {describe_line(game.flow, route, game.fallen == route)}"</p>
   if not game.company.is_finished() { <WireChoices route={route}/> }
+
+  // This comes and goes with the kind of line, so it's under the buttons, which then stay put.
+  if game.works.can_lose(route) { <Loss route={route}/> }
+}
+
+// A storm chooses its line by the ordinary evening, so this does too, whichever day is shown.
+view Loss(route: Route) {
+  live watts = storm.loss_without(game.report.flows.evening, route)
+  live amount = if @watts.abs() < readings.negligible {
+    "just as much"
+  } else {
+    "{format.amount(@watts.abs())} {if @watts > 0 { "less" } else { "more" }}"
+  }
+
+  <p class="without">
+    "Without it, {@amount} would reach towns "
+    if game.in_storm { "on an ordinary evening." } else { "in the evening." }
+  </p>
 }
 
 fn describe_line(flow: Flow, route: Route, is_fallen: Bool) -> Text {
@@ -48,7 +67,7 @@ fn describe_line(flow: Flow, route: Route, is_fallen: Bool) -> Text {
 
 view PlaceDetails(place: Place) {
   if game.report.account(place) is some(account) {
-    <p class="summary">{describe_town(account)}</p>
+    <p class="summary">{describe_town(account, game.in_storm)}</p>
   } else if place.plant is none {
     <p class="summary">"Nobody lives here, but lines can meet."</p>
   }
@@ -58,14 +77,21 @@ view PlaceDetails(place: Place) {
   <Balance place={place}/>
 }
 
-fn describe_town(account: Account) -> Text {
-  people = account.people.with_commas()
-  if account.lit == 0 {
-    return "Its {people} people have no light, so it isn’t growing."
+fn describe_town(account: Account, in_storm: Bool) -> Text {
+  (people, newcomers) = (account.people.with_commas(), account.newcomers().with_commas())
+  (lit, when) = if in_storm { (account.lit_in_storm, " in the storm") } else { (account.lit, "") }
+  if lit == 0 {
+    return "Its {people} people have no light{when}, so it isn’t growing."
   }
 
-  who = if account.is_fully_lit() { "All" } else { "{account.lit.with_commas()} of" }
-  "{who} its {people} people have light, and {account.newcomers().with_commas()} more are coming."
+  who = if lit == account.people { "All" } else { "{lit.with_commas()} of" }
+  light = "{who} its {people} people have light{when}"
+  if account.lit_in_storm >= lit { return "{light}, and {newcomers} more are coming." }
+  if account.lit_in_storm == 0 {
+    return "{light}, but none in the storm, so it isn’t growing."
+  }
+
+  "{light}, but only {account.lit_in_storm.with_commas()} in the storm, so {newcomers} more are coming."
 }
 
 // Power that comes to a junction, or that leaves it if `watts` is negative.
