@@ -81,12 +81,18 @@ fn payback(before: Outlook, after: Outlook) -> Note {
 // What an engineer would say about one time of day in one year, with the most urgent first.
 pub fn about_network(ahead: Outlook, year: Year, period: Period) -> List<Note> {
   flow = ahead.in_year(year).flows.during(period)
-  first_step(ahead)
+  can_buy = not ahead.is_overdrawn(year)
+  (if can_buy { first_step(ahead) } else { overdraft(year) })
     + unconnected(flow)
-    + shortage(ahead, flow)
-    + stranding(flow)
+    + shortage(ahead, flow, can_buy)
+    + stranding(flow, can_buy)
     + almanac(year)
     + next_trouble(ahead, year)
+}
+
+fn overdraft(year: Year) -> List<Note> {
+  problem = "The company is overdrawn in year {year}, so it can’t buy anything."
+  [Note { tone: :bad, text: "{problem} Taking things down saves upkeep." }]
 }
 
 fn first_step(ahead: Outlook) -> List<Note> {
@@ -107,33 +113,34 @@ fn unconnected(flow: Flow) -> List<Note> {
   [Note { tone: :plain, text: "No line leads from {titles(idle)} to a town yet." }]
 }
 
-fn shortage(ahead: Outlook, flow: Flow) -> List<Note> {
+fn shortage(ahead: Outlook, flow: Flow, can_buy: Bool) -> List<Note> {
   short = valley.towns.filter(town => ahead.works.reaches(town) and readings.is_short(flow, town))
   held_back = short.filter(town => readings.has_spare_power(flow, town))
   starved = short.filter(town => not held_back.has(town))
-  sharing =
-    "Each town is owed a quarter of its demand, or as near that as all can get, and never less"
-      + " than its own diesel could give it. The rest goes wherever the most can get through."
-  shortage_note(flow, held_back, sharing) + shortage_note(
-    flow,
-    starved,
-    "No spare power is connected there, so select a site and add a generator.",
-  )
+  shortage_note(flow, held_back, :full_lines, can_buy)
+    + shortage_note(flow, starved, :no_power, can_buy)
 }
 
-fn shortage_note(flow: Flow, short: [Place], why: Str) -> List<Note> {
+table Cause  | problem: Str                        | remedy: Str {
+  full_lines | "A line is full"                    | "try a stronger one or another path"
+  no_power   | "No spare power is connected there" | "select a site and add a generator"
+}
+
+fn shortage_note(flow: Flow, short: [Place], cause: Cause, can_buy: Bool) -> List<Note> {
   if short.is_empty() { return [] }
 
   missing = short.sum(town => readings.demand(flow, town) - readings.delivered(flow, town))
-  [Note { tone: :bad, text: "You’re {format.amount(missing)} short in {titles(short)}. {why}" }]
+  why = if can_buy { "{cause.problem}, so {cause.remedy}" } else { "{cause.problem}" }
+  [Note { tone: :bad, text: "You’re {format.amount(missing)} short in {titles(short)}. {why}." }]
 }
 
-fn stranding(flow: Flow) -> List<Note> {
+fn stranding(flow: Flow, can_buy: Bool) -> List<Note> {
   held = Place.all.filter(place => readings.stranded(flow, place) > 0)
   if held.is_empty() { return [] }
 
   problem = "With {full_lines(flow)} full, power is stranded at {titles(held)}."
-  [Note { tone: :bad, text: "{problem} Select a red line to strengthen it." }]
+  remedy = if can_buy { " Select a red line to strengthen it." } else { "" }
+  [Note { tone: :bad, text: "{problem}{remedy}" }]
 }
 
 // An event is announced two years ahead.

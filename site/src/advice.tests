@@ -18,7 +18,7 @@ fn drawn_company(edit rng: Rng) -> Company {
 fn expect_true_causes(ahead: Outlook, flow: Flow) {
   lines = flow.grid.lines.map(line => Line { ..line, limit: 100 * line.limit })
   freed = dispatch(Grid { ..flow.grid, lines })
-  notes = shortage(ahead, flow)
+  notes = shortage(ahead, flow, true)
   for town in valley.towns {
     named = notes.filter(note => note.text.contains(town.title))
     expect named.size
@@ -59,4 +59,18 @@ test "the notes for a year ahead are the ones that the player gets when it comes
 
   (year, period) = (company.year(), Period.all[rng.below(3)])
   expect about_network(forecast, year, period) == about_network(Outlook(company), year, period)
+}
+
+test "a company is told that it's overdrawn just when it is, and never then to buy" (seed: u64) {
+  var rng = random.new(seed)
+  var company = drawn_company(edit rng)
+  for _ in 0..rng.below(30) { _ = company.run_year() }
+
+  said = about_network(Outlook(company), company.year(), Period.all[rng.below(3)])
+    .map(note => note.text)
+    .join(" ")
+  expect said.contains("overdrawn") == (company.cash < 0)
+  if company.cash < 0 {
+    expect not ["Press", "add ", "try ", "elect "].any(word => said.contains(word))
+  }
 }

@@ -29,7 +29,7 @@ pub view Help(on.close) {
         </li>
         <li>
           <b>"Share."</b>
-          " In a shortage, a town has first call on its own diesel. Every town on a network gets at least a quarter of its demand, or else the largest fraction that all can get at once. Within those rules, cheaper power is used first."
+          " In a shortage, a town has first call on its own diesel. Every town on a network gets at least a quarter of its demand, or else the largest fraction that all can get at once. Within those rules, cheaper power is used first, and the rest goes wherever the most can get through."
         </li>
         <li>
           <b>"Watch the wires."</b>

@@ -23,4 +23,5 @@ test "the help gives both rules for a shortage" {
     css(".help"),
     "at least a quarter of its demand, or else the largest fraction",
   )
+  expect tab.has_text(css(".help"), "the rest goes wherever the most can get through")
 }

@@ -1,5 +1,5 @@
 import test_tabs { BrowserTab, css }
-import ../player { open_after, open_overloaded, spot, timber, years }
+import ../player { open_after, open_overloaded, spot, standing, timber, years }
 
 with test_tabs
 
@@ -13,11 +13,8 @@ test "a new player is told what to do first, and what's coming" {
 
 test "a shortage behind a full line is blamed on that line" {
   notes = notes_in(open_overloaded())
-  expect notes[0].starts_with("You’re 1.4 MW short in ") and not notes[0].contains("No spare power")
-  expect notes[0].ends_with(
-    "Each town is owed a quarter of its demand, or as near that as all can get, and never less than"
-      + " its own diesel could give it. The rest goes wherever the most can get through."
-  )
+  expect notes[0]
+    == "You’re 1.4 MW short in Kingsmead. A line is full, so try a stronger one or another path."
   expect notes[1].starts_with("With Heron Dam – Alderby full, power is stranded at Heron Dam.")
 }
 
@@ -60,4 +57,17 @@ test "a plan says so when it fills a line at once, or relieves one" {
   tab.press_in(spot("Heron Dam – Alderby"), "enter")
   tab.click("Steel masts")
   expect tab.is_visible("It relieves Heron Dam – Alderby.")
+}
+
+test "an overdrawn company is told to take things down, and not to buy" {
+  tab = open_after([:build([:plant(:heron_dam, 0), :line(:heron_fold, some(:steel))])] + years(2))
+  expect standing(tab)[1] == "−$304k"
+  expect notes_in(tab) == [
+    "The company is overdrawn in year 3, so it can’t buy anything. Taking things down saves upkeep.",
+    "You’re 3.5 MW short in High Fold and Alderby. No spare power is connected there.",
+  ]
+
+  // A year earlier it still had $48,000, though it was about to lose more.
+  tab.click("Undo")
+  expect notes_in(tab).size == 1 and notes_in(tab)[0].ends_with("add a generator.")
 }

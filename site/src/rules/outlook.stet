@@ -79,6 +79,11 @@ pub fn Outlook.in_year(self, year: Year) -> read Report {
 
 pub fn Outlook.ending(self) -> Record { @records[calendar.last_year - 1] }
 
+// Whether the bank is below zero before a year is run, which is when the company would buy.
+pub fn Outlook.is_overdrawn(self, year: Year) -> Bool {
+  @records[year - 1].cash - @records[year - 1].profit < 0
+}
+
 // The first year in which a line is full at some time of an ordinary day, or with `counts_storms`,
 // of any day.
 pub fn Outlook.year_full(self, route: Route, from: Year = 1, counts_storms: Bool = false) -> Year? {
