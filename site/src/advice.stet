@@ -4,6 +4,7 @@ import ./power/flow { Flow }
 import ./rules/calendar { Period, Year }
 import ./rules/outlook { Outlook, Overload }
 import ./rules/readings
+import ./rules/report { Report }
 import ./rules/valley { Place, Route }
 
 pub type Tone = good | warning | bad | plain
@@ -17,6 +18,7 @@ pub fn about_plan(before: Outlook, after: Outlook) -> List<Note> {
     + cutbacks(before, after)
     + dimming(before, after)
     + reliefs(before, after)
+    + storm_change(before, after)
     + [payback(before, after)]
 }
 
@@ -59,7 +61,7 @@ fn dimming(before: Outlook, after: Outlook) -> List<Note> {
 
 fn reliefs(before: Outlook, after: Outlook) -> List<Note> {
   // It's no relief if the lines are emptier because less is getting through.
-  if after.now().sales() < before.now().sales() { return [] }
+  if after.now().units_without_storm() < before.now().units_without_storm() { return [] }
 
   year = before.now().year
   relieved = Route.all.filter(route => {
@@ -72,6 +74,30 @@ fn reliefs(before: Outlook, after: Outlook) -> List<Note> {
   [Note { tone: :good, text: "It relieves {format.list(relieved.map(route => route.title()))}." }]
 }
 
+fn storm_change(before: Outlook, after: Outlook) -> List<Note> {
+  was = before.reports.first_where(each => calendar.has_storm(each.year)) else return []
+  planned = after.in_year(was.year)
+
+  var changes = List<Text>()
+  match (was.outage?.route, planned.outage?.route) {
+    (some(one), some(other)) if one != other =>
+      changes.push("changes the line that falls from {one.title()} to {other.title()}")
+    (some(one), none) => changes.push("leaves no line to fall, where {one.title()} would have")
+    (none, some(other)) => changes.push("lets {other.title()} fall, where no line would have")
+    else => {}
+  }
+
+  (from, to) = (was.storm_cost(), planned.storm_cost())
+  if from != to {
+    verb = if to < from { "cuts" } else { "raises" }
+    changes.push("{verb} the cost from {format.exact_money(from)} to {format.exact_money(to)}")
+  }
+
+  if changes.is_empty() { return [] }
+  tone: Tone = if to < from { :good } else if to > from { :warning } else { :plain }
+  [Note { tone, text: "In year {was.year}’s storm, it {changes.join(", and ")}." }]
+}
+
 fn payback(before: Outlook, after: Outlook) -> Note {
   year = outlook.payback_year(before, after)
     else return Note { tone: :warning, text: "By itself, it leaves you poorer at the end." }
@@ -79,14 +105,16 @@ fn payback(before: Outlook, after: Outlook) -> Note {
 }
 
 // What an engineer would say about one time of day in one year, with the most urgent first.
-pub fn about_network(ahead: Outlook, year: Year, period: Period) -> List<Note> {
-  flow = ahead.in_year(year).flows.during(period)
+pub fn about_network(ahead: Outlook, year: Year, period: Period, in_storm: Bool) -> List<Note> {
+  shown = ahead.in_year(year)
+  flow = shown.flow(period, in_storm)
+  fallen = if in_storm { shown.outage?.route } else { none }
   can_buy = not ahead.is_overdrawn(year)
   (if can_buy { first_step(ahead) } else { overdraft(year) })
-    + unconnected(flow)
-    + shortage(ahead, flow, can_buy)
+    + unconnected(shown.flows.during(period))
+    + shortage(ahead, flow, fallen, can_buy)
     + stranding(flow, can_buy)
-    + almanac(year)
+    + almanac(ahead, year)
     + next_trouble(ahead, year)
 }
 
@@ -113,17 +141,31 @@ fn unconnected(flow: Flow) -> List<Note> {
   [Note { tone: :plain, text: "No line leads from {titles(idle)} to a town yet." }]
 }
 
-fn shortage(ahead: Outlook, flow: Flow, can_buy: Bool) -> List<Note> {
+fn shortage(ahead: Outlook, flow: Flow, fallen: Route?, can_buy: Bool) -> List<Note> {
   short = valley.towns.filter(town => ahead.works.reaches(town) and readings.is_short(flow, town))
-  held_back = short.filter(town => readings.has_spare_power(flow, town))
-  starved = short.filter(town => not held_back.has(town))
-  shortage_note(flow, held_back, :full_lines, can_buy)
-    + shortage_note(flow, starved, :no_power, can_buy)
+  Cause.all.flat_map(cause => {
+    shortage_note(
+      flow,
+      short.filter(town => cause_for(flow, fallen, town) == cause),
+      cause,
+      can_buy,
+    )
+  })
 }
 
-table Cause  | problem: Str                        | remedy: Str {
-  full_lines | "A line is full"                    | "try a stronger one or another path"
-  no_power   | "No spare power is connected there" | "select a site and add a generator"
+table Cause | problem: Str                                  | remedy: Str {
+  full_line | "A line is full"                              | "try a stronger one or another path"
+  cut_off   | "The fallen line has cut off the spare power" | "try a second path"
+  no_power  | "No spare power is connected there"           | "select a site and add a generator"
+}
+
+fn cause_for(flow: Flow, fallen: Route?, town: Place) -> Cause {
+  if readings.has_spare_power(flow, town) { return :full_line }
+
+  route = fallen else return :no_power
+  is_beside = readings.network_of(flow, town).any(place => route.touches(place))
+  is_spare_beyond = [route.from, route.to].any(end => readings.has_surplus(flow, end))
+  if is_beside and is_spare_beyond { :cut_off } else { :no_power }
 }
 
 fn shortage_note(flow: Flow, short: [Place], cause: Cause, can_buy: Bool) -> List<Note> {
@@ -144,14 +186,36 @@ fn stranding(flow: Flow, can_buy: Bool) -> List<Note> {
 }
 
 // An event is announced two years ahead.
-fn almanac(this_year: Year) -> List<Note> {
+fn almanac(ahead: Outlook, this_year: Year) -> List<Note> {
   var notes = List<Note>()
   for year in this_year..=min(this_year + 2, calendar.last_year) {
     event = calendar.event_in(year) else continue
-    notes.push(Note { tone: :warning, text: "{event.title} in year {year}. {event.detail}" })
+    outcome = if event == :storm { " {storm_damage(ahead.in_year(year))}" } else { "" }
+    notes.push(Note {
+      tone: :warning,
+      text: "{event.title} in year {year}. {event.detail}{outcome}",
+    })
   }
 
   notes
+}
+
+fn storm_damage(stormy: Report) -> Text {
+  down = stormy.outage else return "As things stand, you have none."
+
+  // A town can lose power at one time of day, and gain enough at another to be owed nothing.
+  losers = stormy.accounts.filter(
+    account => account.units_lost > 0 or Period.all.any(period => {
+      (usual, got) = (stormy.flows.during(period), down.flows.during(period))
+      readings.delivered(usual, account.town) - readings.delivered(got, account.town)
+        >= readings.negligible
+    })
+  )
+
+  who = if losers.is_empty() { "no town" } else { titles(losers.map(account => account.town)) }
+  "As things stand, {down.route.title()} would be down for {down.days} days, and {who} would lose power."
+    + " You’d pay {format.exact_money(stormy.storm_cost())}: {format.exact_money(stormy.repair())} for the repair"
+    + " and {format.exact_money(stormy.compensation())} in compensation."
 }
 
 fn next_trouble(ahead: Outlook, this_year: Year) -> List<Note> {

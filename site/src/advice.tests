@@ -1,4 +1,6 @@
 import random { Rng }
+import ./player
+import ./rules/storm
 import ./power/dispatch { dispatch }
 import ./power/grid { Grid, Line }
 import ./rules/company { Company }
@@ -15,10 +17,10 @@ fn drawn_company(edit rng: Rng) -> Company {
 }
 
 // Tries each shortage's remedy: the lines are to blame just when stronger ones would deliver more.
-fn expect_true_causes(ahead: Outlook, flow: Flow) {
+fn expect_true_causes(ahead: Outlook, flow: Flow, fallen: Route? = none) {
   lines = flow.grid.lines.map(line => Line { ..line, limit: 100 * line.limit })
   freed = dispatch(Grid { ..flow.grid, lines })
-  notes = shortage(ahead, flow, true)
+  notes = shortage(ahead, flow, fallen, true)
   for town in valley.towns {
     named = notes.filter(note => note.text.contains(town.title))
     expect named.size
@@ -30,6 +32,12 @@ fn expect_true_causes(ahead: Outlook, flow: Flow) {
     if note.text.contains("add a generator") {
       // A kilowatt or so is only rounding.
       expect gain < 1100 and network.any(place => readings.is_short(freed, place))
+    } else if note.text.contains("The fallen line") {
+      // Putting it back would bring more.
+      var mended = copy lines
+      mended[Int(fallen else panic("nothing fell"))].limit = 1_000_000_000
+      expect gain < 1100
+      expect dispatch(Grid { ..flow.grid, lines: mended }).delivered.sum() > freed.delivered.sum()
     } else {
       expect gain > 0
     }
@@ -42,6 +50,26 @@ test "a short town is told to add a generator just when stronger lines wouldn't 
   for period in Period.all {
     expect_true_causes(ahead, ahead.reports[rng.below(30)].flows.during(period))
   }
+}
+
+test "in a storm, a shortage is blamed on the fallen line only if that would bring more" (
+  seed: u64,
+) {
+  var rng = random.new(seed)
+  ahead = Outlook(drawn_company(edit rng))
+  stormy = ahead.in_year([9, 13, 20, 29][rng.below(4)])
+  for period in Period.all {
+    expect_true_causes(ahead, stormy.flow(period, true), fallen: stormy.outage?.route)
+  }
+}
+
+test "power beyond the fallen line isn't called spare if the towns there want it" {
+  // Kingsmead and Alderby want 9.4 MW and Millbeck 3, so the dam's 12 MW are all spoken for.
+  lines = [Route.alderby_kingsmead, :alderby_millbeck, :fold_alderby].map(player.timber)
+  ahead = Outlook(Company().supposing(lines))
+  flow = storm.flow_without(ahead.now().flows.evening, :fold_alderby)
+  expect readings.has_spare_power(flow, :alderby)
+  expect cause_for(flow, some(:fold_alderby), :high_fold) == :no_power
 }
 
 test "even a few watts' shortage behind a full line is blamed on that line" {
@@ -58,7 +86,11 @@ test "the notes for a year ahead are the ones that the player gets when it comes
   for _ in 0..rng.below(30) { _ = company.run_year() }
 
   (year, period) = (company.year(), Period.all[rng.below(3)])
-  expect about_network(forecast, year, period) == about_network(Outlook(company), year, period)
+  present = Outlook(company)
+  for in_storm in [false, true] {
+    expect about_network(forecast, year, period, in_storm)
+      == about_network(present, year, period, in_storm)
+  }
 }
 
 test "a company is told that it's overdrawn just when it is, and never then to buy" (seed: u64) {
@@ -66,7 +98,7 @@ test "a company is told that it's overdrawn just when it is, and never then to b
   var company = drawn_company(edit rng)
   for _ in 0..rng.below(30) { _ = company.run_year() }
 
-  said = about_network(Outlook(company), company.year(), Period.all[rng.below(3)])
+  said = about_network(Outlook(company), company.year(), Period.all[rng.below(3)], rng.chance(0.5))
     .map(note => note.text)
     .join(" ")
   expect said.contains("overdrawn") == (company.cash < 0)

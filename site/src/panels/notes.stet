@@ -19,7 +19,7 @@ pub view Notes(notes: List<Note>) {
 }
 
 pub view EngineersNotes() {
-  live notes = advice.about_network(game.outlook, game.report.year, game.period)
+  live notes = advice.about_network(game.outlook, game.report.year, game.period, game.in_storm)
 
   <section class="panel engineer" aria-label="Engineer’s notes">
     <h2>"Engineer’s notes"</h2>

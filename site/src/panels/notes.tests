@@ -1,5 +1,9 @@
 import test_tabs { BrowserTab, css }
-import ../player { open_after, open_overloaded, spot, standing, timber, years }
+import ../player {
+  in_first_storm, loop_by_high_fold, open_after, open_overloaded, spot, standing, timber, years,
+}
+import ../rules/company { Move }
+import ../rules/works { Order }
 
 with test_tabs
 
@@ -70,4 +74,91 @@ test "an overdrawn company is told to take things down, and not to buy" {
   // A year earlier it still had $48,000, though it was about to lose more.
   tab.click("Undo")
   expect notes_in(tab).size == 1 and notes_in(tab)[0].ends_with("add a generator.")
+}
+
+fn storm_notes(tab: BrowserTab) -> List<Text> {
+  tab.texts(css(".notes li")).filter(note => note.lower_ascii().contains("storm"))
+}
+
+test "the engineer names the storm's line, its towns and its cost from two years before" {
+  tab = open_after(years(5))
+  for year in 6..=10 {
+    expected: List<Text> = if year is 6 | 10 {
+      []
+    } else {
+      [
+        "Storm in year 9. It fells one timber or steel line. As things stand, Heron Dam – Alderby would be"
+          + " down for 60 days, and Alderby would lose power. You’d pay $935,800: $120,000 for the repair"
+          + " and $815,800 in compensation.",
+      ]
+    }
+
+    expect storm_notes(tab) == expected
+    tab.click("Run the year")
+  }
+}
+
+test "the engineer names just the towns that would lose power, and says if nothing would fall" {
+  (orders, words): (List<Order>, Str) = each(
+    (loop_by_high_fold, "High Fold would be down for 60 days, and no town would lose power."),
+    (loop_by_high_fold + [timber(:alderby_kingsmead)], "days, and Kingsmead would lose power."),
+    (
+      [timber(:heron_thornby), timber(:thornby_kingsmead), timber(:alderby_kingsmead)],
+      "days, and Alderby, Thornby and Kingsmead would lose power.",
+    ),
+    ([:line(:heron_alderby, some(:pylons))], "As things stand, you have none."),
+  )
+  expect storm_notes(open_after(in_first_storm(orders)))[0].contains(words)
+}
+
+test "the notes follow the switch, and blame a shortage on the fallen line" {
+  tab = open_after(in_first_storm([timber(:fold_alderby)]))
+  expect notes_in(tab)[0].starts_with("Storm in year 9.")
+  tab.click("Show the storm")
+  expect notes_in(tab)[0]
+    == "You’re 5.3 MW short in High Fold and Alderby. The fallen line has cut off the spare power, so try a second path."
+  expect notes_in(tab)[1].starts_with("Storm in year 9.")
+}
+
+test "a preview says when a plan changes the next storm's line or its cost" {
+  tab = open_after(years(8))
+  for title in ["Heron Dam – High Fold", "High Fold – Alderby"] { tab.click(spot(title)) }
+  expect storm_notes(tab) == [
+    "In year 9’s storm, it changes the line that falls from Heron Dam – Alderby to Heron Dam – High Fold, and cuts the cost from $935,800 to $200,000.",
+  ]
+  expect tab.texts(css(".figures"))[0] == "−$215k → $1.1M"
+
+  tab.click("Discard")
+  tab.click(spot("Heron Dam – Alderby"))
+  tab.click("Steel masts")
+  expect storm_notes(tab) == ["In year 9’s storm, it cuts the cost from $935,800 to $863,800."]
+  tab.click("Great pylons")
+  expect storm_notes(tab) == [
+    "In year 9’s storm, it leaves no line to fall, where Heron Dam – Alderby would have, and cuts the cost from $935,800 to $0.",
+  ]
+
+  tab.click("Build for $10.8M")
+  tab.click("Run the year")
+  tab.click(spot("High Fold – Alderby"))
+  expect storm_notes(tab)[0].starts_with(
+    "In year 13’s storm, it lets High Fold – Alderby fall, where no line would have, and raises the cost from $0 to "
+  )
+}
+
+test "a preview is silent about a storm that it doesn't change, and after the last" {
+  (years_run, title) = each((8, "Saltmouth"), (29, "Alderby"))
+  tab = open_after(years(years_run))
+  tab.click(spot(title))
+  tab.click("Add a diesel set")
+  expect tab.count(css(".plan")) == 1 and storm_notes(tab).is_empty()
+}
+
+test "cutting a town off isn't called a relief, even if avoiding the storm sells more" {
+  tab = open_after(years(19) + [Move.build([timber(:fold_alderby)])])
+  tab.press_in(spot("Heron Dam – Alderby"), "enter")
+  tab.click("Great pylons")
+  expect tab.is_visible("It relieves Heron Dam – Alderby.")
+  tab.press_in(spot("High Fold – Alderby"), "enter")
+  tab.click("Take it down")
+  expect not tab.is_visible("It relieves Heron Dam – Alderby.")
 }

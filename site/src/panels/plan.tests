@@ -141,6 +141,7 @@ test "the preview's figures are the ones that come true" {
   // The two towns want 7.6 MW in year 6, and 8.1 MW in year 7, when a drought holds the dam to 7.2.
   expect tab.texts(css(".plan .notes li")) == [
     "It fills Heron Dam – Alderby in year 8, instead of year 22.",
+    "In year 9’s storm, it raises the cost from $935,800 to $1,870,200.",
     "It pays for itself in year 2.",
   ]
 
@@ -167,6 +168,7 @@ test "the preview warns of an expensive line that would overload an old one" {
   expect tab.texts(css(".plan .notes li")) == [
     "With Heron Dam – Alderby full, Heron Dam is cut back by 0.8 MW in the evening.",
     "It takes light from Alderby and Kingsmead.",
+    "In year 9’s storm, it changes the line that falls from Heron Dam – Alderby to Heron Dam – High Fold, and cuts the cost from $2,248,000 to $924,800.",
     "By itself, it leaves you poorer at the end.",
   ]
 }

@@ -21,7 +21,7 @@ pub table Event | title: Str    | detail: Str {
   smelter       | "The smelter" | "From then on, Slatewell wants 15 MW more at all hours."
   strike        | "Coal strike" | "Coal costs twice as much, which is more than gas."
   calm          | "Still air"   | "Wind turbines make a quarter of their usual power."
-  storm         | "Storm"       | "It fells the timber or steel line that’s worst to lose."
+  storm         | "Storm"       | "It fells one timber or steel line."
 }
 
 pub const smelter_year = 15

@@ -47,6 +47,11 @@ pub fn has_spare_power(flow: Flow, place: Place) -> Bool {
   network_of(flow, place).sum(other => capacity(flow, other) - generated(flow, other)) >= negligible
 }
 
+// Whether they could make more than all the towns on that network want.
+pub fn has_surplus(flow: Flow, place: Place) -> Bool {
+  network_of(flow, place).sum(other => capacity(flow, other) - demand(flow, other)) >= negligible
+}
+
 // As much of a generator's spare power as its network could use, to make up a shortage or to
 // relieve dearer generators.
 pub fn stranded(flow: Flow, place: Place) -> Int {

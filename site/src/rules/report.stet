@@ -251,6 +251,15 @@ pub fn Report.compensation(self) -> Int {
   @accounts.sum(account => account.compensation())
 }
 
+pub fn Report.storm_cost(self) -> Int { @repair() + @compensation() }
+
+// What towns would be billed for if every day were an ordinary one.
+pub fn Report.units_without_storm(self) -> Int {
+  valley.towns.sum(
+    town => over_the_year(@flows, none, flow => flow.delivered[Int(town)]) / watt_hours_per_unit
+  )
+}
+
 pub fn Report.profit(self) -> Int {
   claim result
     == 70 * valley.towns.sum(town => units_received(@flows, @outage, town))
