@@ -2,7 +2,7 @@
 main {
   display: grid;
   grid-template: "top top" "map side" "timeline side" 1fr "books books"
-    / minmax(0, max(46rem, (100dvh - 14.5rem) * 1200 / 740)) 21.5rem;
+    / minmax(0, max(46rem, (100dvh - 15.5rem) * 1200 / 740)) 21.5rem;
   justify-content: center;
   gap: 0.75rem;
   padding: 0.75rem;

@@ -1,11 +1,28 @@
 // Which part of the picture is in view.
+import viewport
 import extra/zoomable { Zoom, Zoomable }
-import ./layout { Point }
+import ../game
+import ../rules/valley { Place }
+import ./layout { Point, position }
 
-// A phone starts close to the dam, since the whole valley would be too small to read.
-var zoom = if is_phone() { Zoom.new(scale: 2.1, x: 0.25, y: 0.38) } else { Zoom.new() }
+live is_phone = viewport.width < 640
+var zoom = opening_zoom()
 
-fn is_phone() -> Bool { Window.size().0 < 640 }
+// A page can become a phone's width after it has loaded, as when the phone is turned upright.
+task fit_the_screen {
+  restart on @is_phone
+
+  @zoom = opening_zoom()
+}
+
+// A phone starts close to the company's works, since the whole valley would be too small to read.
+fn opening_zoom() -> Zoom {
+  if not @is_phone { return Zoom.new() }
+
+  sites = Place.all.filter(place => game.works.reaches(place)).map(position)
+  middle = sites.min_by(site => sites.sum(other => site.distance(other)).to_int_clamped())
+  centered_on(middle else position(:heron_dam), 2.1)
+}
 
 pub view Frame(children: view()) {
   <Zoomable label="Map of the valley" zoom={edit @zoom} most={4.0} fills={true}>
@@ -26,10 +43,18 @@ pub fn bring_into_view(point: Point) {
     return
   }
 
+  @zoom = centered_on(point, @zoom.scale)
+}
+
+fn centered_on(point: Point, scale: F64) -> Zoom {
   // On a phone, map.css makes the frame square.
-  across = 1.0 / @zoom.scale
-  down = if is_phone() { across * layout.width / layout.height } else { across }
-  @zoom = Zoom.new(scale: @zoom.scale, x: nearest_middle(x, across), y: nearest_middle(y, down))
+  across = 1.0 / scale
+  down = if @is_phone { across * layout.width / layout.height } else { across }
+  Zoom.new(
+    scale: scale,
+    x: nearest_middle(point.x / layout.width, across),
+    y: nearest_middle(point.y / layout.height, down),
+  )
 }
 
 // Where to center a frame of this size, so that it shows nothing past the picture's edges.

@@ -105,3 +105,25 @@ test "pressing a place or a route at the frame's edge doesn't move the map" {
     expect tab.bounding_box(css(".network")) == before
   }
 }
+
+test "on a phone, the map opens with names 11 pixels high and each + 20 across" {
+  set_time_limit(120s)
+  tab = open_after([])
+  tab.resize(390, 800)
+
+  // It either loads at this width, or is turned upright afterward.
+  if each(true, false) { tab.reload() }
+  wait(1s)
+  expect tab.bounding_boxes(css(".place .name")).all(name => name.height >= 11.0)
+  pluses = tab.bounding_boxes(css(".plus circle"))
+  expect pluses.size == 6
+  expect pluses.all(plus => plus.width >= 20.0 and is_inside(plus, tab.bounding_box(css(".map"))))
+  expect is_in_frame(tab, spot("Heron Dam")) and is_in_frame(tab, spot("Alderby"))
+}
+
+test "a phone opens on the company's part of the valley, wherever that is" {
+  set_time_limit(120s)
+  moved = [timber(:saltmouth_gull), :plant(:heron_dam, 0), :line(:heron_alderby, none)]
+  tab = open_zoomed([:build(moved)], 390, 800, 0)
+  expect is_in_frame(tab, spot("Saltmouth")) and is_in_frame(tab, spot("Saltmouth – Gull Point"))
+}

@@ -5,3 +5,5 @@
 
 .plus circle { fill: #12172ad0; stroke: var(--outline, #7fdcff80); stroke-width: 1.5; }
 .plus path { stroke: var(--planned); stroke-width: 2.4; stroke-linecap: round; }
+
+@media (width < 640px) { .plus > * { scale: 1.35; } }

@@ -2,7 +2,8 @@
 import widgets/dialog
 import widgets/shortcuts
 import ../commands
-import ../rules/billing { tariff }
+import ../rules/billing { compensation_per_unit, tariff }
+import ../rules/catalog { days_down }
 import ../rules/works { upkeep_percent }
 import ./lesson { Lesson }
 
@@ -34,6 +35,13 @@ pub view Help(on.close) {
         <li>
           <b>"Watch the wires."</b>
           " They sag as they fill, and turn red when full. Their tags are in megawatts."
+        </li>
+        <li>
+          <b>"Weather the storms."</b>
+          " In years 9, 13, 20 and 29, a storm fells the line whose loss would leave towns the least power that evening, or the longest if it’s a tie."
+          " Timber is down for {days_down(:timber)} days and steel for {days_down(:steel)}, and great pylons never fall."
+          " You pay a tenth of the fallen line’s price for the repair, and ${compensation_per_unit} for each unit that a town loses."
+          " A town only grows by the people who keep their light, so give it a second path or its own diesel."
         </li>
       </ul>
       <details class="wide-only">

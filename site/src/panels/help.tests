@@ -25,3 +25,11 @@ test "the help gives both rules for a shortage" {
   )
   expect tab.has_text(css(".help"), "the rest goes wherever the most can get through")
 }
+
+test "the help explains storms" {
+  tab = open_tab("/")
+  tab.click("How it works")
+  for words in ["years 9, 13, 20 and 29", "60 days and steel for 30", "a tenth", "$200 for each"] {
+    expect tab.has_text(css(".help"), words)
+  }
+}

@@ -11,8 +11,8 @@
 .legend { display: flex; flex-wrap: wrap; gap: 0 0.7rem; color: var(--muted-foreground); font-size: 0.72rem; }
 .legend span::before { content: ""; display: inline-block; width: 0.55rem; height: 0.55rem; margin-right: 0.25rem; border-radius: 2px; background: var(--bar); }
 
-.chart { position: relative; display: grid; grid-template-columns: repeat(30, minmax(0, 1fr)); }
-.year { position: relative; padding: 1.3rem 8% 0; border-radius: 5px; color: var(--muted-foreground); font-size: 0.68rem; }
+.chart { position: relative; container-type: inline-size; display: grid; grid-template-columns: repeat(30, minmax(0, 1fr)); }
+.year { position: relative; padding: 2.3rem 8% 0; border-radius: 5px; color: var(--muted-foreground); font-size: 0.68rem; }
 .year.shown { background: #ffffff1c; color: white; }
 .chart:has(:focus-visible) .shown { outline: 2px solid var(--lamp); }
 .number { display: flex; justify-content: center; }
@@ -21,6 +21,10 @@
 .bars div { position: absolute; inset: auto 0 0; border-radius: 2px 2px 0 0; background: var(--bar); transition: height 0.3s; }
 
 .event { position: absolute; top: 0.15rem; left: calc(50% - 0.4rem); display: flex; align-items: center; gap: 0.2rem; white-space: nowrap; }
+.event-title { font-size: min(1em, 1.35cqw); }
+
+/* Storms come too close to other events for their labels to share a row. */
+.event.storm { top: 1.2rem; color: var(--strained); }
 
 /* The slider lies unseen over the years to come. */
 input { position: absolute; inset: 0 0 0 auto; width: calc(100% * var(--years) / 30); min-width: 0; height: 100%; margin: 0; appearance: none; opacity: 0; cursor: ew-resize; }

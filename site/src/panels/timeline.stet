@@ -78,7 +78,7 @@ view Bar(kind: Literal, units: Int, highest: Int) {
 }
 
 view EventMark(happening: Event) {
-  <span class="event">
+  <span class="event" class.storm={happening == :storm}>
     match happening {
       :drought => <Icon name={icons.droplet_off}/>
       :winter => <Icon name={icons.snowflake}/>

@@ -83,3 +83,20 @@ test "either side of a bar shows its own year, at any width and with any years l
     }
   }
 }
+
+test "storms are marked, and no label overlaps another or leaves the panel" {
+  set_time_limit(120s)
+  tab = open_tab("/")
+  expect [9, 13, 20, 29].all(year => tab.count(css("[data-year='{year}'] .storm")) == 1)
+
+  // The second is the narrowest timeline that has words on it.
+  for (width, height) in [(1920, 1080), (1200, 600), (960, 700), (390, 800), (320, 600)] {
+    tab.resize(width, height)
+    (panel, labels) = (tab.bounding_box(css(".timeline")), tab.bounding_boxes(css(".event")))
+    expect labels.size == 11
+    for i, label in labels {
+      expect not labels[..i].any(other => other.overlaps(label))
+      expect label.x + label.width <= panel.x + panel.width
+    }
+  }
+}
