@@ -1,6 +1,7 @@
 // The page's state. Only the player's moves are saved, and the company is worked out from them.
 import json { Json }
 import storage
+import ./consent { Agreed }
 import ./rules/calendar { Period, Year }
 import ./rules/company { Move }
 import ./rules/outlook { Outlook }
@@ -95,7 +96,7 @@ pub fn undo() {
   save(moves)
 }
 
-pub fn start_over() {
+pub fn start_over(_agreed: Agreed) {
   save([])
   @has_lost_save = false
   @selection = none

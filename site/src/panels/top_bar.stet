@@ -1,6 +1,6 @@
 // The company at a glance, and the buttons that move time.
 import icons { Icon }
-import widgets/dialog
+import ../consent
 import ../format
 import ../game
 import ../rules/calendar { last_year }
@@ -10,16 +10,7 @@ import ./notices { Notices }
 pub action ask_to_start_over() {
   skip if running
 
-  claim before game.start_over() { dialog.confirm returned true }
-
-  is_sure = await dialog.confirm(
-    "Start a new game?",
-    detail: "This company will be gone for good.",
-    accept: "Start over",
-    decline: "Keep playing",
-    is_destructive: true,
-  )
-  if is_sure { game.start_over() }
+  if await consent.ask_about_new_game() is some(agreed) { game.start_over(agreed) }
 }
 
 pub view TopBar() {

@@ -27,6 +27,9 @@ pub type Day { pub readonly day: Flow, pub readonly evening: Flow, pub readonly 
   claim @day.grid.junctions.size == Place.all.size
   claim @evening.grid.junctions.size == Place.all.size
   claim @night.grid.junctions.size == Place.all.size
+  claim @day.grid.lines.size == Route.all.size
+  claim @evening.grid.lines.size == Route.all.size
+  claim @night.grid.lines.size == Route.all.size
 
 pub fn Day.during(self, period: Period) -> read Flow {
   match period {
@@ -191,6 +194,16 @@ pub fn Report.new(works: Works, census: Census, year: Year) -> Report {
   }
 
   outage = outage_in(year, works, flows)
+  proof if outage is some(down) {
+    storm_keeps_the_rules(down.flows.day, flows.day.grid, down.route, works, census, year, :day)
+    storm_keeps_the_rules(
+      down.flows.evening, flows.evening.grid, down.route, works, census, year, :evening,
+    )
+    storm_keeps_the_rules(
+      down.flows.night, flows.night.grid, down.route, works, census, year, :night,
+    )
+  }
+
   Report {
     year,
     flows,
@@ -199,6 +212,22 @@ pub fn Report.new(works: Works, census: Census, year: Year) -> Report {
     fuel: fuel_for(flows, outage),
     upkeep: works.upkeep(),
   }
+}
+
+// Taking a line out of a grid raises no limit, and adds no demand.
+proof fn storm_keeps_the_rules(
+  flow: Flow,
+  ordinary: Grid,
+  fallen: Route,
+  works: Works,
+  census: Census,
+  year: Year,
+  period: Period,
+) {
+  require lists_the_towns(census) and is_grid_of(ordinary, works, census, year, period)
+  require storm.lacks_only(flow.grid, ordinary, fallen)
+  claim is_within_ratings(flow, works)
+  claim every place: Place { place.is_town() or flow.delivered[Int(place)] == 0 }
 }
 
 pub spec fn received_daily(flows: Day, town: Place) -> Int {
@@ -289,11 +318,7 @@ pub fn Report.account(self, place: Place) -> Account? {
   @accounts.first_where(account => account.town == place)
 }
 
-pub fn Account.is_fully_lit(self) -> Bool {
-  claim result == (@lit == @people)
-
-  @lit == @people
-}
+pub fn Account.is_fully_lit(self) -> Bool { @lit == @people }
 
 pub fn Account.compensation(self) -> Size { @units_lost * billing.compensation_per_unit }
 

@@ -34,8 +34,6 @@ pub fn flow_without(flow: Flow, route: Route) -> Flow {
 
 // How many fewer watts would reach towns without a line. It's negative if more would.
 pub fn loss_without(flow: Flow, route: Route) -> Int {
-  claim result == flow.delivered.sum() - flow_without(flow, route).delivered.sum()
-
   flow.delivered.sum() - flow_without(flow, route).delivered.sum()
 }
 
@@ -57,13 +55,15 @@ pub spec fn is_among_worst(works: Works, evening: Flow, route: Route) -> Bool {
 pub spec fn is_worst(works: Works, evening: Flow, route: Route) -> Bool {
   is_among_worst(works, evening, route)
     and (every other: Route {
-      if is_among_worst(works, evening, other) {
-        other.km < route.km or (other.km == route.km and route.title() <= other.title())
-      }
+      if is_among_worst(works, evening, other) { comes_first(route, other) }
     })
 }
 
-const longest_first: List<Route> = Route.all.sorted_by(route => (-route.km, route.title()))
+spec fn comes_first(route: Route, other: Route) -> Bool {
+  route.km > other.km or (route.km == other.km and route.title() <= other.title())
+}
+
+type Risk { route: Route, loss: Int }
 
 // `evening` is the year's ordinary evening on these works.
 pub fn line_to_fall(works: Works, evening: Flow) -> Route? {
@@ -73,10 +73,52 @@ pub fn line_to_fall(works: Works, evening: Flow) -> Route? {
     every route: Route { not is_exposed(works, route) }
   }
 
-  exposed = longest_first.filter(route => works.can_lose(route))
-  losses = exposed.map(route => loss_without(evening, route))
-  worst = try losses.max()
-  exposed[try losses.find_where(loss => loss >= worst - tie)]
+  exposed = Route.all.filter(route => works.can_lose(route))
+  risks = exposed.map(route => Risk { route, loss: loss_without(evening, route) })
+  prove every route: Route { exposed.has(route) == is_exposed(works, route) }
+  prove every risk in risks {
+    is_exposed(works, risk.route) and risk.loss == loss_without(evening, risk.route)
+  }
+
+  prove every route in exposed {
+    any risk in risks { risk.route == route }
+  }
+
+  prove every route: Route {
+    if is_exposed(works, route) {
+      any risk in risks { risk.route == route }
+    }
+  }
+
+  // A line with a risk that's over 10 kW worse than its own isn't among the worst.
+  prove every risk in risks {
+    every worse in risks {
+      if worse.loss > risk.loss + 10_000 { not is_among_worst(works, evening, risk.route) }
+    }
+  }
+
+  chosen = try worst_of(risks)
+  prove every risk in risks {
+    if is_among_worst(works, evening, risk.route) { comes_first(chosen.route, risk.route) }
+  }
+
+  chosen.route
+}
+
+fn worst_of(risks: [Risk]) -> Risk? {
+  claim (result is none) == risks.is_empty()
+  claim if result is some(chosen) {
+    risks.has(chosen)
+      and (every other in risks {
+        other.loss <= chosen.loss + 10_000
+          and (comes_first(chosen.route, other.route)
+            or (any worse in risks { worse.loss > other.loss + 10_000 }))
+      })
+  }
+
+  worst = try risks.max_by(risk => risk.loss)
+  tied = risks.filter(risk => risk.loss >= worst.loss - tie)
+  tied.min_by(risk => (-risk.route.km, risk.route.title()))
 }
 
 pub fn repair_price(route: Route, wire: Wire) -> Size { works.line_price(route, wire) / 10 }
