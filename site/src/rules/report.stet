@@ -280,6 +280,16 @@ pub fn Report.compensation(self) -> Int {
   @accounts.sum(account => account.compensation())
 }
 
+// No unit is both billed and compensated, and none is paid for that the town wouldn't have had.
+pub proof fn compensation_is_for_real_losses(report: Report) {
+  claim every account in report.accounts {
+    account.units_lost == 0
+      or (report.outage is not none
+        and account.bill.units + account.units_lost
+          <= units_received(report.flows, none, account.town))
+  }
+}
+
 pub fn Report.storm_cost(self) -> Int { @repair() + @compensation() }
 
 // What towns would be billed for if every day were an ordinary one.

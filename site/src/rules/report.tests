@@ -147,8 +147,8 @@ test "any network in the valley obeys Ohm's law, and strands power only when a l
   }
 }
 
-// Anything from a few poles to a full mesh, with towns of any size that they could have by then.
-fn drawn_valley(edit rng: random.Rng) -> Grid {
+// Anything from a few poles to a full mesh.
+fn drawn_works(edit rng: random.Rng) -> Works {
   (wired, strong, built) = (0.3 + 0.7 * rng.float(), rng.float(), 0.2 + 0.8 * rng.float())
   var orders = List<works.Order>()
   for route in Route.all {
@@ -161,13 +161,24 @@ fn drawn_valley(edit rng: random.Rng) -> Grid {
     if rng.chance(built) { orders.push(:plant(place, 1 + rng.below(plant.most))) }
   }
 
-  year: Year = 1 + rng.below(30)
+  Works().after(orders)
+}
+
+// Towns of any size that they could have by then.
+fn drawn_census(edit rng: random.Rng, year: Year) -> Census {
   var census = first_census()
   for town in valley.towns {
     for _ in 0..rng.below(year) { census[town] += census[town] * town.growth / 100 }
   }
 
-  grid_for(Works().after(orders), census, year, Period.all[rng.below(3)])
+  census
+}
+
+fn drawn_valley(edit rng: random.Rng) -> Grid {
+  works = drawn_works(edit rng)
+  year: Year = 1 + rng.below(30)
+  census = drawn_census(edit rng, year)
+  grid_for(works, census, year, Period.all[rng.below(3)])
 }
 
 test "every town in the valley gets its network's fraction" (seed: u64) {
@@ -193,4 +204,21 @@ test "a town is only dark if its network has no power but what other towns need 
 test "no way of running a network in the valley beats its dispatch" (seed: u64) {
   var rng = random.new(seed)
   for _ in 0..10 { expect_best(dispatch(drawn_valley(edit rng))) }
+}
+
+test "a storm's days go as if the route had no line, and every town gets what it's owed" (
+  seed: u64,
+) {
+  var rng = random.new(seed)
+  works = drawn_works(edit rng)
+  year: Year = [9, 13, 20, 29][rng.below(4)]
+  census = drawn_census(edit rng, year)
+  down = Report(works, census, year).outage else return
+  for period in Period.all {
+    flow = down.flows.during(period)
+    unstrung = flow_for(works.after([:line(down.route, none)]), census, year, period)
+    expect (flow.generated, flow.delivered, flow.carried)
+      == (unstrung.generated, unstrung.delivered, unstrung.carried)
+    expect_fair(flow)
+  }
 }
