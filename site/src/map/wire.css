@@ -1,6 +1,7 @@
 .easy { --tone: var(--easy); }
 .strained { --tone: var(--strained); }
-.full, .fallen { --tone: var(--full); }
+.full { --tone: var(--full); }
+.fallen { --tone: #dcb8ff; }
 
 .timber { --gauge: 1.6px; --tower: #e0b583; }
 .steel { --gauge: 2.6px; --tower: #c5d0dc; }
