@@ -6,8 +6,9 @@ divides among every line that you string, so an expensive new one can overload a
 Press a blue **+** on the map to plan a line, or select a place to add generators. The map then
 shows the flows with your plan, and the preview gives its effect on this year and on the thirtieth.
 Build it or discard it, and run the year. Drag along the timeline to see any later year first. Wires
-sag as they fill, and turn red when they're full. The aim is to end with all eight towns fully lit,
-100,000 people with light and $300M in the bank. The game is saved in your browser.
+sag as they fill, and turn red when they're full. In a storm year, a switch on the map shows the
+days when a line is down. The aim is to end with all eight towns fully lit, 100,000 people with
+light and $300M in the bank. The game is saved in your browser.
 
 It's written in Stet, whose pages are experimental, and has only been tried in Chromium.
 
@@ -34,7 +35,7 @@ It's written in Stet, whose pages are experimental, and has only been tried in C
 
 ## The rules that it keeps
 
-These are proved, for every network and every company:
+These are proved, for every network and every company, on ordinary days and a storm's alike:
 
 - The power entering each junction equals the power leaving it, to the watt. The page rounds each
   figure to 0.1 MW.
@@ -43,18 +44,26 @@ These are proved, for every network and every company:
   generator makes more than its rating or the weather allows, and no town gets more than it wants.
 - A town gets at least what its own diesel sets can make, or its whole demand if that's less, to the
   watt and at every time of day. No town is short while more power leaves it than arrives.
+- A line falls only in a storm year, and then just one does, unless there's no timber or steel. It's
+  the worst to lose, with ties settled as above, going by the solver's flows without each line.
+- A fallen line carries nothing. It's down for 60 days or 30, and nothing else about the grid
+  changes on those days.
 - Every town has exactly one bill, of $70 for each whole megawatt-hour that reached it in the year,
-  and no power is delivered anywhere else. Sales are just those bills. Profit is sales, less fuel
-  for what each generator made, less upkeep at 4% of the price of what the company owns.
+  and no power is delivered anywhere else. Sales are just those bills.
+- Each town is paid $200 for each whole unit by which its year falls short of one with no storm,
+  whatever other towns gain. No unit is both billed and compensated.
+- Profit is sales, less fuel for what each generator made, less upkeep at 4% of the price of what
+  the company owns, less compensation, less a tenth of any fallen line's price.
 - The cash is always the starting cash, plus each year's profit, less what was spent.
 - A purchase gives the company what it ordered, takes the catalog's price for just what's new, and
   changes nothing else. It never runs up a debt or overfills a site. It's refused only if it costs
   too much, an order is too big for its site or the years are over, and then changes nothing.
-- A town's people have light in proportion to how much of its evening demand is met, so it's fully
-  lit just when all of that is. From one year to the next it grows by 4% to 6% of those people,
-  rounded down. A town that's dark in the evening never grows, and no town shrinks.
+- A town's people have light in proportion to how much of its ordinary evening's demand is met, so
+  it's fully lit just when all of that is. From one year to the next it grows by 4% to 6% of those
+  people, or of those with light on the storm's evening if they're fewer, rounded down. A town
+  that's dark on either evening never grows, and no town shrinks.
 - A preview comes true. If the company buys the plan and then nothing more, every year's flows,
-  bills and cash are exactly the preview's.
+  fallen line, bills and cash are exactly the preview's.
 - When a saved purchase is replayed, the company gets what it ordered, or else it's unchanged and
   the purchase is listed as refused, with its year.
 - No control starts the game over until the player has said yes in a dialog.
@@ -69,8 +78,12 @@ So these are only tested:
 - Current divides by resistance. Generated networks are compared with a separate slow model, and
   checked against Ohm's law.
 - Every town gets at least its network's fraction of its demand, as set out below. A separate solver
-  works out what each is owed, on small networks and on drawn valleys. Another test checks that a
-  town is only dark when its network has no power beyond the diesel that other towns need.
+  works out what each is owed, on small networks, on drawn valleys and in their storms. Another test
+  checks that a town is only dark when its network has no power beyond the diesel that other towns
+  need.
+- How much power a line's loss would cost. The choice of line and its claim share that figure, so
+  the plain model works it out afresh. A storm's flows are compared with those of the same company
+  with the line taken down.
 - Cheaper generators run first, even before a town's own diesel, and are cut back only for a full
   line. The whole dispatch is compared with the best one by the rules below, which that solver
   finds. Other tests try each side of the $100,000 rule, and how a shortage is shared.
@@ -86,12 +99,14 @@ So these are only tested:
 - What the page shows, including stranded power, the goals and the engineer's notes. Page tests read
   back its figures, tables, bars, sag and lit houses. On drawn companies, the advice on a shortage
   is tried out, and the notes for a later year are compared with those given when it comes.
+- What the storm's switch shows, and what the engineer and the preview say of a storm.
+- That a phone's map opens large enough to read, and that the timeline's labels don't overlap.
 
-A saved game is checked as it's read, and replayed under today's rules. One that can't be read
-starts a new game, with a notice that stays until it's dismissed or another game takes its place. A
-purchase that the rules refuse is skipped, and a notice says how many were, and the year of the
-first. They stay in the save until Undo or New game removes them, so that notice returns after a
-reload, even if it was dismissed.
+A saved game is checked as it's read, and replayed under today's rules, storms included. One that
+can't be read starts a new game, with a notice that stays until it's dismissed or another game takes
+its place. A purchase that the rules refuse is skipped, and a notice says how many were, and the
+year of the first. They stay in the save until Undo or New game removes them, so that notice returns
+after a reload, even if it was dismissed.
 
 A plan isn't saved until it's built, so a reload or a move in another tab drops it. In a tab that
 missed another's moves, the next move only brings it up to date.
@@ -116,11 +131,18 @@ missed another's moves, the next move only brings it up to date.
   up to 3 cents a unit more. Towns take each quarter in the order of their bills, and what they're
   owed counts toward their quarters.
 - A town's people have light in proportion to how much of its evening demand is met, and it grows
-  by 4% to 6% of those people each year.
+  by 4% to 6% of those people each year, unless a storm leaves fewer with light.
+- The storm's switch stays on as you look ahead or build, and goes off when a year is run. Bills,
+  goals and the preview are for whole years, so they don't follow it. Nor does the figure for what
+  a selected line's loss would cost, which is for the ordinary evening that a storm chooses by.
+- The engineer says that a town would lose power in a storm if it would be compensated, or would get
+  at least 1 kW less at some time of day. Warnings that a line will fill or a town will go short are
+  about ordinary days.
 - Power is "stranded" if a generator has it to spare while its network is short or runs dearer ones.
 - A line counts as full within 0.01% of its limit.
 - A new wire costs its full price, whatever it replaces. Taking things down is free, with no refund.
-  Losses can overdraw the company, which then can't buy anything.
+  Losses can overdraw the company, which then can't buy anything. The engineer goes by the bank as
+  it stands in the year that's shown, before that year is run.
 - Undo goes back through the plan, and then through purchases and years, all the way to the start.
   Discarding a plan is one of its steps. There's no Redo.
 
@@ -130,7 +152,8 @@ Everything is under site/src.
 
 - power/ knows nothing of the game. A linear program proposes the flows in floating point, and
   flow.stet follows it in whole watts, by steps that can't unbalance a junction or pass a limit.
-- rules/ has the valley, the prices, the bills, the company and its forecasts.
+  The linear program runs as Wasm, since a preview with every route strung solves over 200 of them.
+- rules/ has the valley, the prices, the storms, the bills, the company and its forecasts.
 - power/best.tests and rules/model.tests are the slow models that the tests compare with. Keep them,
   and the claims' spec functions, apart from the code that they check.
 - game.stet has the page's state, and map/ and panels/ draw it.

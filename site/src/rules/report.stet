@@ -159,7 +159,10 @@ pub type Report {
   claim every account in @accounts {
     account.units_lost == units_missed(@flows, @outage, account.town)
   }
-  claim every account in @accounts { is_lit_by(account, account.lit, @flows.evening) }
+  claim every account in @accounts {
+    is_lit_by(account, account.lit, @flows.evening)
+      and account.is_fully_lit() == (account.lit == account.people)
+  }
   claim every account in @accounts {
     is_lit_by(account, account.lit_in_storm, storm_evening(@flows, @outage))
   }
@@ -348,6 +351,11 @@ pub fn Report.next_census(self) -> Census {
   }
 
   prove every account in @accounts { account.town.is_town() }
+  prove every town in valley.towns {
+    any account in @accounts { account.town == town }
+  }
+
+  prove every place: Place { valley.towns.has(place) == place.is_town() }
 
   // No town comes twice, so no entry replaces another.
   prove every i, one in @accounts {

@@ -80,17 +80,13 @@ pub fn line_to_fall(works: Works, evening: Flow) -> Route? {
     is_exposed(works, risk.route) and risk.loss == loss_without(evening, risk.route)
   }
 
-  prove every route in exposed {
-    any risk in risks { risk.route == route }
-  }
-
   prove every route: Route {
     if is_exposed(works, route) {
       any risk in risks { risk.route == route }
     }
   }
 
-  // A line with a risk that's over 10 kW worse than its own isn't among the worst.
+  // A line isn't among the worst if another would be over 10 kW worse to lose.
   prove every risk in risks {
     every worse in risks {
       if worse.loss > risk.loss + 10_000 { not is_among_worst(works, evening, risk.route) }
