@@ -17,6 +17,25 @@ It's written in Stet, whose pages are experimental, and has only been tried in C
     stet prove
     stet release        # writes the site to site/dist
 
+## Trade-ins
+
+- When a purchase puts a different kind of wire on a route that has a line, a quarter of the old
+  wire's price comes off the new one's. That's its full price for the route, however old it is and
+  whatever was paid for it.
+- Only the wire that's built counts, so trying several kinds in one plan earns nothing more. Taking
+  a line down and choosing another wire in the same plan is an ordinary trade-in.
+- The wire buttons, the preview's list and the Build button show the price after the trade-in, and
+  that's what the company must be able to afford. The list also says how much each takes off.
+- A line that's only taken down brings nothing, and nor does a scrapped generator. Upkeep and a
+  storm's repair go by the full price.
+- A trade-in never takes off more than the new wire's price, because building never makes money.
+  That only affects timber in place of great pylons, which costs $0, even for an overdrawn company.
+  What's left of the quarter isn't paid out, or taken off the rest of the plan.
+
+**Open question for the owner:** should that remainder be paid? A quarter of great pylons is
+$225,000 a km and timber is $100,000, so the trade-in as it was asked for would put $125,000 a km in
+the bank. The older rule, that building never makes money, was kept.
+
 ## Storms
 
 - **Which line falls.** A storm comes in years 9, 13, 20 and 29, after that year's purchases. It
@@ -102,11 +121,11 @@ So these are only tested:
 - What the storm's switch shows, and what the engineer and the preview say of a storm.
 - That a phone's map opens large enough to read, and that the timeline's labels don't overlap.
 
-A saved game is checked as it's read, and replayed under today's rules, storms included. One that
-can't be read starts a new game, with a notice that stays until it's dismissed or another game takes
-its place. A purchase that the rules refuse is skipped, and a notice says how many were, and the
-year of the first. They stay in the save until Undo or New game removes them, so that notice returns
-after a reload, even if it was dismissed.
+A saved game is checked as it's read, and replayed under today's rules, with storms and trade-ins.
+One that can't be read starts a new game, with a notice that stays until it's dismissed or another
+game takes its place. A purchase that the rules refuse is skipped, and a notice says how many were,
+and the year of the first. They stay in the save until Undo or New game removes them, so that notice
+returns after a reload, even if it was dismissed.
 
 A plan isn't saved until it's built, so a reload or a move in another tab drops it. In a tab that
 missed another's moves, the next move only brings it up to date.
@@ -140,9 +159,9 @@ missed another's moves, the next move only brings it up to date.
   about ordinary days.
 - Power is "stranded" if a generator has it to spare while its network is short or runs dearer ones.
 - A line counts as full within 0.01% of its limit.
-- A new wire costs its full price, whatever it replaces. Taking things down is free, with no refund.
-  Losses can overdraw the company, which then can't buy anything. The engineer goes by the bank as
-  it stands in the year that's shown, before that year is run.
+- Taking things down is free. Losses can overdraw the company, which then can't buy anything that
+  costs money. The engineer goes by the bank as it stands in the year that's shown, before that year
+  is run.
 - Undo goes back through the plan, and then through purchases and years, all the way to the start.
   Discarding a plan is one of its steps. There's no Redo.
 
