@@ -3,7 +3,7 @@ import ../player { open_after, spot, standing, timber, years }
 import ../rules/company { Move }
 import ../rules/replay { Replay }
 import ../rules/valley { Route }
-import ../rules/works { Order }
+import ../rules/works { Order, Works }
 
 with test_tabs
 
@@ -53,7 +53,7 @@ test "all three goals can be met" {
   tab = open_after(moves)
   expect tab.name_of(css(".charter .stars")) == "3 of 3 stars"
   expect Goal.towns.target == valley.towns.size
-  expect tab.texts(css(".tally"))[1..] == ["104,484 of 100,000", "$429.8M of $300.0M"]
+  expect tab.texts(css(".tally"))[1..] == ["104,484 of 100,000", "$433.5M of $300.0M"]
   expect tab.count(css(".notice")) == 0
 
   fallen = [9, 13, 20, 29].map(year => {
@@ -63,6 +63,21 @@ test "all three goals can be met" {
 
   expect fallen
     == [some(:saltmouth_gull), some(:saltmouth_gull), some(:heron_alderby), some(:slatewell_falls)]
+}
+
+test "the winning game trades in six wires" {
+  var owned = Works(), trade_ins = List<Int>()
+  for year in 1..=30 {
+    orders = winning_orders(year)
+    for order in orders {
+      if owned.trade_in_for(order) > 0 { trade_ins.push(owned.trade_in_for(order)) }
+    }
+
+    owned = owned.after(orders)
+  }
+
+  expect trade_ins == [300_000, 375_000, 1_710_000, 350_000, 500_000, 475_000]
+  expect trade_ins.sum() == 3_710_000
 }
 
 test "a company that builds nothing meets no goal, and can play again" {

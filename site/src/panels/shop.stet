@@ -8,6 +8,7 @@ import ../rules/catalog { Plant, Wire }
 import ../rules/valley { Place, Route }
 
 pub view WireChoices(route: Route) {
+  live built = game.company.works.wire(route)
   live chosen = game.works.wire(route)
 
   <div class="wires" role="group" aria-label="Kind of line">
@@ -20,14 +21,14 @@ pub view WireChoices(route: Route) {
         on.click={game.propose(:line(route, some(kind)))}
       >
         <span class="price">
-          <TowerIcon wire={kind}/>if price == 0 { "Built" } else { "{format.money(price)}" }
+          <TowerIcon wire={kind}/>if kind == @built { "Built" } else { "{format.money(price)}" }
         </span>
         <span>{kind.title}</span>
         <small>"{kind.megawatts} MW · {route.ohms(kind).to_fixed(1)} Ω"</small>
       </button>
     }
   </div>
-  if @chosen is not none and game.company.works.wire(route) is not none {
+  if @chosen is not none and @built is not none {
     <button class="small" on.click={game.propose(:line(route, none))}>
       <Icon name={icons.scissors}/>"Take it down"
     </button>

@@ -41,7 +41,7 @@ pub fn Company.is_finished(self) -> Bool { @records.size == last_year }
 // The year that's about to be run, or the last one once they're all over.
 pub fn Company.year(self) -> Year { min(@records.size + 1, last_year) }
 
-// A company that's overdrawn can still take things down, since that's free.
+// A company that's overdrawn can still do what's free, such as taking things down.
 pub fn Company.can_afford(self, price: Size) -> Bool { price == 0 or price <= @cash }
 
 pub fn Company.build(edit self, orders: [Order]) -> Bool {
@@ -54,9 +54,10 @@ pub fn Company.build(edit self, orders: [Order]) -> Bool {
   claim result == (is_allowed and quoted <= max(0, old @cash))
   claim if result { @cash == old @cash - quoted } else { identical(self, old self) }
 
-  // The company gets what it ordered, and pays for just what it gains. Nothing else changes.
+  // The company gets what it ordered, and pays for just what it gains, less its trade-ins. Nothing
+  // else changes.
   claim if result { works.is_as_ordered(old @works, orders, @works) }
-  claim old @cash - @cash == works.price_of_additions(old @works, @works)
+  claim old @cash - @cash == works.price_after_trade_ins(old @works, @works)
   claim identical(@census, old @census) and identical(@records, old @records)
   claim if works.fits_the_sites(old @works) { works.fits_the_sites(@works) }
 

@@ -1,5 +1,6 @@
 import json
 import random
+import ./catalog { Wire }
 import ./model { Model }
 import ./replay { Replay }
 
@@ -23,6 +24,57 @@ test "there's no thirty-first year" {
   expect company.is_finished() and company.year() == 30
   expect Replay(List.filled(31, Move.run_year)).company == company
   expect not company.build([:plant(:thornby, 1)])
+}
+
+fn dam_line(wire: Wire?) -> Order { :line(:heron_alderby, wire) }
+
+test "steel costs less for the old timber, but its upkeep goes by the full price" {
+  var company = Company()
+  expect company.build([dam_line(:steel)]) and company.cash == 3_740_000
+  outcome = company.run_year()
+  expect outcome.upkeep == 782_400 and outcome.profit() == 174_399
+}
+
+test "a wire is traded in at its full price, whatever was paid for it" {
+  expect Replay([:build([dam_line(:steel)]), :build([dam_line(:timber)])]).company.cash == 3_680_000
+}
+
+test "only the wire that's built counts, and taking the line down first changes nothing" {
+  var company = Company()
+  expect company.build([dam_line(:pylons), dam_line(none), dam_line(:steel)])
+  expect company.spent == 4_260_000
+}
+
+test "a line that was taken down in an earlier purchase brings nothing, then or later" {
+  var company = Company()
+  expect company.build([dam_line(none)]) and company.cash == 8_000_000
+  expect company.build([dam_line(:steel)]) and company.spent == 4_560_000
+}
+
+test "an old wire brings as much as a new one, and a storm's repair goes by the full price" {
+  var company = Replay(List.filled(8, Move.run_year)).company
+  expect company.build([dam_line(:steel)]) and company.cash == 8_375_204
+  outcome = company.run_year()
+  expect outcome.outage?.route == some(:heron_alderby)
+  expect outcome.repair() == 456_000 and outcome.profit() == -142_789
+}
+
+test "timber in place of great pylons is free but pays nothing, even when overdrawn" {
+  var company = Company().supposing([dam_line(:pylons)])
+  expect company.cash == -2_500_000
+  expect not company.build([dam_line(:steel)])
+  expect company.build([dam_line(:timber)]) and company.cash == -2_500_000
+}
+
+test "no year's flows, bills or profit depend on whether a wire was traded in" {
+  (owned, wanted) = (each(Wire.all), each(Wire.all))
+  before = Company().supposing(model.opening + [dam_line(owned)])
+  var traded = before.supposing([dam_line(wanted)])
+  var rebuilt = before.supposing([dam_line(none)]).supposing([dam_line(wanted)])
+  saved = traded.cash - rebuilt.cash
+  for _ in 0..30 { expect traded.run_year() == rebuilt.run_year() }
+
+  expect saved > 0 and traded.cash - rebuilt.cash == saved
 }
 
 fn as_model(company: Company) -> Model {

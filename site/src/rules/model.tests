@@ -40,7 +40,10 @@ pub fn Model.having(self, orders: [Order]) -> Model {
   }
 
   for i, route in Route.all {
-    if next.wires[i] != @wires[i] { next.cash -= route.km * (next.wires[i]?.price_per_km else 0) }
+    wire = next.wires[i] else continue
+    if wire == @wires[i] { continue }
+    due = route.km * (wire.price_per_km - (@wires[i]?.price_per_km else 0) / 4)
+    if due > 0 { next.cash -= due }
   }
 
   for i, place in Place.all {

@@ -101,7 +101,7 @@ pub fn Works.after(self, orders: [Order]) -> Works {
 // The fewest orders that would turn these works into `wanted`.
 pub fn Works.orders_for(self, wanted: Works) -> List<Order> {
   claim is_as_ordered(self, result, wanted)
-  claim result.sum(order => @price_of(order)) == price_of_additions(self, wanted)
+  claim result.sum(order => @price_of(order)) == price_after_trade_ins(self, wanted)
 
   var orders = List<Order>()
   for at, place in Place.all {
@@ -116,7 +116,9 @@ pub fn Works.orders_for(self, wanted: Works) -> List<Order> {
   for at, route in Route.all {
     invariant is_ordered_up_to(self, orders, wanted, Place.all.size, at)
     invariant orders.sum(order => @price_of(order))
-      == for_plants + Route.all[..at].sum(each => price_of_wire_added(self, wanted, each))
+      == for_plants
+        + Route.all[..at].sum(each => price_of_wire_added(self, wanted, each))
+        - Route.all[..at].sum(each => wire_traded_in(self, wanted, each))
 
     if wanted.wire(route) != @wire(route) { orders.push(:line(route, wanted.wire(route))) }
   }
@@ -150,12 +152,32 @@ pub fn Works.reverting(self, order: Order) -> Order {
   }
 }
 
-// A new wire costs its full price, whatever it replaces. Taking things down is free, and brings no
-// refund.
-pub fn Works.price_of(self, order: Order) -> Size {
+// The price after any trade-in. Taking things down is free, and brings no refund.
+pub fn Works.price_of(self, order: Order) -> Size { @full_price_of(order) - @trade_in_for(order) }
+
+fn Works.full_price_of(self, order: Order) -> Size {
   match order {
     :line(route, wire) => if wire == @wire(route) { 0 } else { line_price(route, wire) }
     :plant(place, units) => plant_price(place, max(0, units - @units(place)))
+  }
+}
+
+// What the old wire takes off an order's price. A quarter of great pylons is more than timber
+// costs, and building never makes money, so the new wire's price is the most that comes off.
+pub fn Works.trade_in_for(self, order: Order) -> Size {
+  :line(route, _) = order else return 0
+  min(line_price(route, @wire(route)) / 4, @full_price_of(order))
+}
+
+pub spec fn price_after_trade_ins(before: Works, after: Works) -> Int {
+  price_of_additions(before, after) - Route.all.sum(route => wire_traded_in(before, after, route))
+}
+
+pub spec fn wire_traded_in(before: Works, after: Works, route: Route) -> Int {
+  match (before.wire(route), after.wire(route)) {
+    (some(:pylons), some(:timber)) => Wire.timber.price_per_km * route.km
+    (some(sold), some(bought)) if sold != bought => sold.price_per_km * route.km / 4
+    else => 0
   }
 }
 
@@ -176,7 +198,7 @@ pub spec fn price_of_wire_added(before: Works, after: Works, route: Route) -> In
 }
 
 pub fn Works.price_of_all(self, orders: [Order]) -> Size {
-  claim result == price_of_additions(self, @after(orders))
+  claim result == price_after_trade_ins(self, @after(orders))
 
   @orders_for(@after(orders)).sum(order => @price_of(order))
 }
