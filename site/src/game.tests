@@ -63,7 +63,8 @@ fn Session.go_on(edit self) {
     @tab.click("Run the year")
     @move_to(@now.after_years(1))
   } else if @now.may_buy(@orders()) {
-    @tab.click(css(".plan .primary"))
+    price = @now.cash - @planned().cash
+    @tab.click(if price == 0 { "Go ahead" } else { "Build for {format.money(price)}" })
     @move_to(@planned())
   } else {
     expect @tab.is_disabled(css(".plan .primary"))

@@ -2,7 +2,8 @@
 .plan h2 { color: var(--planned); }
 
 .plan .orders { gap: 0; font-size: 0.8rem; }
-.orders li { display: grid; grid-template-columns: 1fr auto auto; align-items: center; gap: 0.3rem; }
+.orders li { display: grid; grid-template-columns: 1fr auto auto; align-items: center; gap: 0 0.3rem; }
+.orders small { margin-top: -0.2rem; font-size: 0.75rem; }
 
 footer { position: sticky; bottom: 0; display: flex; gap: 0.5rem; margin-bottom: -0.5rem; padding: 0.5rem 0; background: var(--card); }
 .primary { flex: 1; }

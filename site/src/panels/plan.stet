@@ -18,6 +18,7 @@ pub view Plan(preview: Outlook) {
     <ul class="orders">
       for order in game.plan key describe(@owned, order) {
         title = describe(@owned, order)
+        trade_in = @owned.trade_in_for(order)
         <li>
           <span>{title}</span>
           <b>{format.money(@owned.price_of(order))}</b>
@@ -28,6 +29,9 @@ pub view Plan(preview: Outlook) {
           >
             <Icon name={icons.x}/>
           </button>
+          if trade_in > 0 {
+            <small class="muted">"The trade-in takes off {format.money(trade_in)}."</small>
+          }
         </li>
       }
     </ul>

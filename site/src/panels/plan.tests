@@ -104,6 +104,59 @@ test "taking down the only line is free, and leaves just the dam's upkeep" {
   expect standing(tab) == ["1 of 30", "$8.0M", "−$600k", "0"]
 }
 
+test "the preview gives a trade-in and the price after it, and Undo brings back the old wire" {
+  tab = open_tab("/")
+  tab.click(spot("Heron Dam – Alderby"))
+  tab.click("Steel masts")
+  expect tab.texts(css(".orders b, .orders small")) == ["$4.3M", "The trade-in takes off $300k."]
+  tab.click("Build for $4.3M")
+  expect standing(tab) == ["1 of 30", "$3.7M", "$174k", "2,400"]
+
+  tab.click("Timber poles")
+  expect tab.texts(css(".orders b, .orders small")) == ["$60k", "The trade-in takes off $1.1M."]
+  expect tab.is_enabled("Build for $60k")
+  for _ in 0..2 { tab.click("Undo") }
+  expect standing(tab)[1] == "$8.0M" and tab.texts(css(".wires .price"))[0] == "Built"
+}
+
+test "trying several wires in one plan earns one trade-in, and only taking it down earns none" {
+  tab = open_tab("/")
+  tab.click(spot("Heron Dam – Alderby"))
+  tab.click("Great pylons")
+  expect tab.is_disabled("You need $2.5M more")
+  tab.click("Take it down")
+  expect tab.texts(css(".orders b, .orders small")) == ["$0"]
+  tab.click("Steel masts")
+  expect tab.texts(css(".orders b, .orders small")) == ["$4.3M", "The trade-in takes off $300k."]
+  expect tab.is_enabled("Build for $4.3M")
+}
+
+test "a plan that's only affordable with its trade-in can be built, and opens again" {
+  tab = open_tab("/")
+  for title in ["Heron Dam – High Fold", "High Fold – Millbeck", "Heron Dam – Alderby"] {
+    tab.press_in(spot(title), "enter")
+  }
+
+  tab.click("Steel masts")
+  expect tab.texts(css(".orders b, .orders small"))
+    == ["$2.0M", "$4.3M", "The trade-in takes off $300k.", "$1.5M"]
+  tab.click("Build for $7.8M")
+  expect standing(tab)[1] == "$240k"
+  tab.reload()
+  expect standing(tab)[1] == "$240k" and tab.count(css(".power-line")) == 3
+  expect tab.count(css(".notice")) == 0
+}
+
+test "a trade-in that covers the new wire takes off just its price" {
+  tab = open_after(years(8) + [:build([:line(:heron_alderby, some(:pylons))])])
+  tab.click(spot("Heron Dam – Alderby"))
+  tab.click("Timber poles")
+  expect tab.texts(css(".orders b, .orders small")) == ["$0", "The trade-in takes off $1.2M."]
+  expect standing(tab)[1] == "$2.1M"
+  tab.click("Go ahead")
+  expect standing(tab)[1] == "$2.1M" and tab.texts(css(".wires .price"))[0] == "Built"
+}
+
 test "a distant place offers its routes once it's selected" {
   tab = open_tab("/")
   expect tab.count(spot("Saltmouth – Gull Point")) == 0
