@@ -21,8 +21,13 @@ pub view Help(on.close) {
           " Press a + to plan a line, or select a place to add generators. The preview is free."
         </li>
         <li>
+          <b>"Trade in."</b>
+          " Change a line’s wire, and a quarter of the old wire’s full price comes off the new one’s, down to $0."
+          " Just taking something down brings nothing."
+        </li>
+        <li>
           <b>"Earn."</b>
-          " Towns pay ${tariff} for each unit (MWh) they get. Upkeep is {upkeep_percent}% a year of what things cost."
+          " Towns pay ${tariff} for each unit (MWh) they get. Upkeep is {upkeep_percent}% a year of each thing’s full price."
         </li>
         <li>
           <b>"Grow."</b>
@@ -40,7 +45,7 @@ pub view Help(on.close) {
           <b>"Weather the storms."</b>
           " In years 9, 13, 20 and 29, a storm fells the line whose loss would leave towns the least power that evening, or the longest if it’s a tie."
           " Timber is down for {days_down(:timber)} days and steel for {days_down(:steel)}, and great pylons never fall."
-          " You pay a tenth of the fallen line’s price for the repair, and ${compensation_per_unit} for each unit that a town loses."
+          " You pay a tenth of the fallen line’s full price for the repair, and ${compensation_per_unit} for each unit that a town loses."
           " A town only grows by the people who keep their light, so give it a second path or its own diesel."
         </li>
       </ul>

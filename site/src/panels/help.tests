@@ -33,3 +33,13 @@ test "the help explains storms" {
     expect tab.has_text(css(".help"), words)
   }
 }
+
+test "the help explains trade-ins" {
+  tab = open_tab("/")
+  tab.click("How it works")
+  expect tab.has_text(
+    css(".help"),
+    "a quarter of the old wire’s full price comes off the new one’s, down to $0",
+  )
+  expect tab.has_text(css(".help"), "Upkeep is 4% a year of each thing’s full price")
+}
