@@ -71,12 +71,15 @@ These are proved, for every network and every company, on ordinary days and a st
   and no power is delivered anywhere else. Sales are just those bills.
 - Each town is paid $200 for each whole unit by which its year falls short of one with no storm,
   whatever other towns gain. No unit is both billed and compensated.
-- Profit is sales, less fuel for what each generator made, less upkeep at 4% of the price of what
-  the company owns, less compensation, less a tenth of any fallen line's price.
+- Profit is sales, less fuel for what each generator made, less upkeep at 4% of the full price of
+  what the company owns, less compensation, less a tenth of any fallen line's full price.
 - The cash is always the starting cash, plus each year's profit, less what was spent.
-- A purchase gives the company what it ordered, takes the catalog's price for just what's new, and
-  changes nothing else. It never runs up a debt or overfills a site. It's refused only if it costs
-  too much, an order is too big for its site or the years are over, and then changes nothing.
+- A purchase gives the company what it ordered, takes the catalog's price for just what's new, less
+  the trade-ins set out above, and changes nothing else. What it takes is the plan's quoted price.
+  It never makes money, runs up a debt or overfills a site. It's refused only if it costs too much,
+  an order is too big for its site or the years are over, and then changes nothing.
+- A year's flows, bills and profit follow from the company's lines, generators and people, and the
+  year. What was paid for anything, with or without a trade-in, has no part in them.
 - A town's people have light in proportion to how much of its ordinary evening's demand is met, so
   it's fully lit just when all of that is. From one year to the next it grows by 4% to 6% of those
   people, or of those with light on the storm's evening if they're fewer, rounded down. A town
@@ -110,6 +113,8 @@ So these are only tested:
 - That the page previews and buys the plan that the player made, and that Undo and a reload bring
   back the right company. Drawn games with upgrades and removals are compared with a plain model,
   both in the rules and through the page's controls.
+- That the wire buttons, the preview's list and the Build button show the quoted prices and
+  trade-ins. They round them as they do the bank, to $1k, or from $1M up to $0.1M.
 - That a save that can't be read gets its notice, and that the notice of refused purchases counts
   all those in the save, which is compared with the plain model on drawn saves.
 - That a place or a route comes into view when it takes the keyboard's focus, and that pressing one

@@ -67,6 +67,9 @@ pub fn Company.build(edit self, orders: [Order]) -> Bool {
   // Building never makes money, and never runs up a debt.
   claim min(0, old @cash) <= @cash <= old @cash
 
+  // A trade-in never makes a purchase dearer than the catalog says.
+  claim old @cash - @cash <= works.price_of_additions(old @works, @works)
+
   if @is_finished() or not orders.all(order => order.is_possible()) { return false }
   if not @can_afford(@works.price_of_all(orders)) { return false }
   self = @supposing(orders)
@@ -81,6 +84,9 @@ pub fn Company.run_year(edit self) -> Report {
   } else {
     identical(self, old self)
   }
+
+  // What was paid for anything, with or without a trade-in, has no bearing on the year's report.
+  claim identical(result, Report(old @works, old @census, (old self).year()))
 
   // The year is run on this company's own lines and generators, for its own people.
   claim result.year == min(old @records.size + 1, 30)

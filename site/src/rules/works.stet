@@ -165,6 +165,11 @@ fn Works.full_price_of(self, order: Order) -> Size {
 // What the old wire takes off an order's price. A quarter of great pylons is more than timber
 // costs, and building never makes money, so the new wire's price is the most that comes off.
 pub fn Works.trade_in_for(self, order: Order) -> Size {
+  claim match order {
+    :line(route, _) => result == wire_traded_in(self, @after([order]), route)
+    :plant(_, _) => result == 0
+  }
+
   :line(route, _) = order else return 0
   min(line_price(route, @wire(route)) / 4, @full_price_of(order))
 }
