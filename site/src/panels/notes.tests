@@ -137,7 +137,7 @@ test "a preview says when a plan changes the next storm's line or its cost" {
     "In year 9’s storm, it leaves no line to fall, where Heron Dam – Alderby would have, and cuts the cost from $935,800 to $0.",
   ]
 
-  tab.click("Build for $10.8M")
+  tab.click("Build for $10.5M")
   tab.click("Run the year")
   tab.click(spot("High Fold – Alderby"))
   expect storm_notes(tab)[0].starts_with(
