@@ -56,15 +56,14 @@ the bank. The older rule, that building never makes money, was kept.
 
 These are proved, for every network and every company, on ordinary days and a storm's alike:
 
-- The power entering each junction equals the power leaving it, to the watt. The page rounds each
-  figure to 0.1 MW.
+- The power entering each junction equals the power leaving it, to the watt.
 - Each year is run on just the company's own lines and generators, for its own people, in that year.
   No line carries more than its wire is rated for, and a route with no wire carries nothing. No
   generator makes more than its rating or the weather allows, and no town gets more than it wants.
 - A town gets at least what its own diesel sets can make, or its whole demand if that's less, to the
   watt and at every time of day. No town is short while more power leaves it than arrives.
 - A line falls only in a storm year, and then just one does, unless there's no timber or steel. It's
-  the worst to lose, with ties settled as above, going by the solver's flows without each line.
+  the worst to lose, with ties settled as above. Working out each line's loss is only tested.
 - A fallen line carries nothing. It's down for 60 days or 30, and nothing else about the grid
   changes on those days.
 - Every town has exactly one bill, of $70 for each whole megawatt-hour that reached it in the year,
@@ -74,28 +73,35 @@ These are proved, for every network and every company, on ordinary days and a st
 - Profit is sales, less fuel for what each generator made, less upkeep at 4% of the full price of
   what the company owns, less compensation, less a tenth of any fallen line's full price.
 - The cash is always the starting cash, plus each year's profit, less what was spent.
-- A purchase gives the company what it ordered, takes the catalog's price for just what's new, less
-  the trade-ins set out above, and changes nothing else. What it takes is the plan's quoted price.
-  It never makes money, runs up a debt or overfills a site. It's refused only if it costs too much,
-  an order is too big for its site or the years are over, and then changes nothing.
+- A purchase gives the company what it ordered, and changes nothing else but the bank. It costs the
+  plan's quoted price, which is the full price of just what's new, less the trade-ins set out above.
+- A purchase never makes money, runs up a debt or puts more generators on a site than it holds. It's
+  refused only if it costs too much, wouldn't fit or comes after year 30, and then changes nothing.
 - A year's flows, bills and profit follow from the company's lines, generators and people, and the
   year. What was paid for anything, with or without a trade-in, has no part in them.
-- A town's people have light in proportion to how much of its ordinary evening's demand is met, so
-  it's fully lit just when all of that is. From one year to the next it grows by 4% to 6% of those
-  people, or of those with light on the storm's evening if they're fewer, rounded down. A town
-  that's dark on either evening never grows, and no town shrinks.
+- A town's people have light in proportion to how much of its ordinary evening's demand is met. It's
+  fully lit just when all of that demand is met.
+- Each year a town grows by 4% to 6% of its people with light, rounded down. If a storm's evening
+  leaves fewer with light, it goes by those. A town that's dark on either evening never grows, and
+  no town shrinks.
 - A preview comes true. If the company buys the plan and then nothing more, every year's flows,
-  fallen line, bills and cash are exactly the preview's.
+  fallen line, bills and cash are exactly the preview's. Its notes, such as when a line fills or the
+  plan pays for itself, are only tested.
 - When a saved purchase is replayed, the company gets what it ordered, or else it's unchanged and
-  the purchase is listed as refused, with its year.
-- No control starts the game over until the player has said yes in a dialog.
+  the purchase is listed as refused, with its year. That a reload replays every move, and leaves out
+  only what the rules refuse, is only tested.
+- New game and Play again erase the game only once the player has said yes in a dialog. Undo doesn't
+  ask, and can take back every move, one at a time.
 
-The proofs are about calls that return, so they don't rule out a panic. They take the tables of
-prices, places and routes as given. They don't cover the floating-point solver, and a network whose
-lines carried nothing would satisfy them. Apart from the last, they stop short of the page's state
-and views.
+The proofs have these limits:
 
-So these are only tested:
+- They don't cover the solver, which decides how much each generator makes and each line carries.
+  A network whose lines carried nothing would satisfy them.
+- Apart from the dialog, they don't cover the page: its controls, its saving or what it shows.
+- They take the tables of prices, places and routes as given, and don't rule out a crash.
+
+So these are only tested. A "model" here is a second, simpler version of the rules, written for the
+tests, and "drawn" means made at random.
 
 - Current divides by resistance. Generated networks are compared with a separate slow model, and
   checked against Ohm's law.
@@ -103,9 +109,8 @@ So these are only tested:
   works out what each is owed, on small networks, on drawn valleys and in their storms. Another test
   checks that a town is only dark when its network has no power beyond the diesel that other towns
   need.
-- How much power a line's loss would cost. The choice of line and its claim share that figure, so
-  the plain model works it out afresh. A storm's flows are compared with those of the same company
-  with the line taken down.
+- How much power a line's loss would cost, which a plain model works out afresh. A storm's flows are
+  compared with those of the same company with the line taken down.
 - Cheaper generators run first, even before a town's own diesel, and are cut back only for a full
   line. The whole dispatch is compared with the best one by the rules below, which that solver
   finds. Other tests try each side of the $100,000 rule, and how a shortage is shared.
@@ -120,9 +125,10 @@ So these are only tested:
 - That a place or a route comes into view when it takes the keyboard's focus, and that pressing one
   doesn't move the map.
 - That a held key counts once, and that a tab that missed another's moves doesn't save over them.
-- What the page shows, including stranded power, the goals and the engineer's notes. Page tests read
-  back its figures, tables, bars, sag and lit houses. On drawn companies, the advice on a shortage
-  is tried out, and the notes for a later year are compared with those given when it comes.
+- What the page shows, including stranded power, the goals and the engineer's notes. It rounds power
+  to 0.1 MW. Page tests read back its figures, tables, bars, sag and lit houses. On drawn companies,
+  the advice on a shortage is tried out, and the notes for a later year are compared with those
+  given when it comes.
 - What the storm's switch shows, and what the engineer and the preview say of a storm.
 - That a phone's map opens large enough to read, and that the timeline's labels don't overlap.
 
