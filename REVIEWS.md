@@ -46,3 +46,56 @@ One small bug. Nothing was found wrong in flows, bills, prices or previews, and 
   a refused purchase, and Undo back to the start.
 
 Not tried: any browser but Chromium, and the site as `stet release` writes it.
+
+## 2027-01-08, at 3df97ef (a second look, at the released site)
+
+The code hasn't changed since the review above, so its findings stand. This one found one small bug,
+in how the page looks. No figure was wrong, and no game was lost.
+
+### Bug
+
+**In high-contrast mode, the chosen wire's price can't be read, and the timeline has no bars.**
+
+- Input: have Chromium emulate `forced-colors: active`, as a Windows contrast theme sets it. In a
+  new game, press the + on Alderby–Kingsmead.
+- Right answer: the chosen button shows "$1.4M" and "Timber poles", since README.md says that the
+  wire buttons show the price. The timeline shows its bars, as it does otherwise.
+- What it did: the price and the name were black on near-black in the dark theme, and white on
+  near-white in the light one. In both, the timeline had no bars, no colors in its legend and no
+  mark on the year that's shown. The preview's list and the Build button did show the price.
+
+### For the owner to decide
+
+- **Without WebAssembly, the page is blank.** In Chromium with `--js-flags=--jitless`, which turns
+  it off, nothing is drawn and nothing says why. README.md doesn't say that a player needs it.
+- **A preview doesn't warn of an overdraft.** In years 1 to 3, string Alderby–Millbeck, Heron
+  Dam–High Fold and Millbeck–Kingsmead in timber, one a year. In year 4, take down Heron
+  Dam–Alderby. In year 8, steel on Heron Dam–Thornby "pays for itself in year 19", which is true.
+  But it leaves −$215k in year 10, when nothing can be bought, and no note says so.
+- **A preview names only three of the lines that a plan fills, and doesn't say that there are more.**
+  After the winning game's purchases in year 11, plan to take down Heron Dam–Alderby. Four lines
+  fill at once, and Thornby–Kingsmead isn't named. Nor is there such a note for a line that the plan
+  itself strings or changes. The map does show them all in red.
+- **"All's well along the wires" is only about the time of day that's shown.** String Heron
+  Dam–Thornby in year 1, run to year 30 and choose Night. The engineer says just that, though both
+  towns are short by day, and by 7.4 MW that evening.
+- **At 320 pixels wide, Run the year runs off the screen.** The page is then 342 wide. It fits at 344.
+
+### What was tried
+
+- **The site as `stet release` writes it,** in Chromium. It built, and passed its proofs and tests.
+  On 60 drawn games, its profit for each of 933 years matched the native code's to the dollar. The
+  winning game ended on the ticket's figures. Memory grew by under 1 MB over 1,200 changes of plan.
+- **The preview's notes,** on 4,305 affordable plans for drawn companies, and on all 3,324 single
+  changes to the winning game, year by year. None called scrapping a cutback, or promised a payback
+  with no gain, and none of the drawn ones blamed a line on another network. In 56,000 flows, a site
+  with 0.5 MW or more stranded always ran harder once the lines' limits were lifted.
+- **Doing things twice.** A double click on Build, Go ahead, Discard or Take it down acts once. On a
+  +, it plans the line and also zooms the map. A double tap on Play again doesn't erase the game,
+  even where Start over opens under the finger.
+- **The browser.** Blocked storage (the game goes on, with a warning), a slow script, Back after
+  another tab's moves, the timeline after Undo and New game, and scrolling a phone from its map,
+  upright or on its side. Shortcuts from the timeline and the storm's switch, and Ctrl+Z on a Russian
+  keyboard. Ctrl+Shift+Z doesn't undo.
+
+Not tried: any browser but Chromium, a real phone or contrast theme, and a screen reader.
