@@ -32,10 +32,6 @@ It's written in Stet, whose pages are experimental, and has only been tried in C
   That only affects timber in place of great pylons, which costs $0, even for an overdrawn company.
   What's left of the quarter isn't paid out, or taken off the rest of the plan.
 
-**Open question for the owner:** should that remainder be paid? A quarter of great pylons is
-$225,000 a km and timber is $100,000, so the trade-in as it was asked for would put $125,000 a km in
-the bank. The older rule, that building never makes money, was kept.
-
 ## Storms
 
 - **Which line falls.** A storm comes in years 9, 13, 20 and 29, after that year's purchases. It
