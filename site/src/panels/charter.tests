@@ -1,63 +1,20 @@
 import test_tabs { css }
-import ../player { open_after, spot, standing, timber, years }
-import ../rules/company { Move }
+import ../player { open_after, spot, standing, winning_game, winning_orders, years }
 import ../rules/replay { Replay }
-import ../rules/valley { Route }
-import ../rules/works { Order, Works }
+import ../rules/valley
+import ../rules/works { Works }
 
 with test_tabs
 
-fn steel(route: Route) -> Order { :line(route, some(:steel)) }
-
-fn winning_orders(year: Int) -> List<Order> {
-  match year {
-    1 => [
-      timber(:alderby_kingsmead), timber(:heron_fold), timber(:fold_millbeck),
-      timber(:millbeck_crossways), timber(:crossways_saltmouth),
-    ]
-    4 => [:plant(:heron_dam, 2), timber(:heron_thornby)]
-    5 => [timber(:millbeck_kingsmead), timber(:thornby_kingsmead)]
-    7 => [timber(:gale_slatewell), :plant(:gale_moor, 1), timber(:slatewell_crossways)]
-    8 => [
-      :line(:millbeck_kingsmead, none), steel(:saltmouth_gull), :plant(:gull_point, 1),
-      timber(:kingsmead_barley),
-    ]
-    11 => [
-      steel(:heron_alderby), timber(:millbeck_kingsmead), :plant(:gull_point, 2),
-      timber(:slatewell_blackseam), timber(:blackseam_gull), timber(:alderby_millbeck),
-      timber(:thornby_sunny), :plant(:sunny_bank, 1),
-    ]
-    14 => [
-      steel(:slatewell_falls), :plant(:far_falls, 1), timber(:falls_blackseam),
-      timber(:crossways_blackseam),
-    ]
-    18 => [
-      :plant(:heron_dam, 3), steel(:crossways_saltmouth), :plant(:sunny_bank, 2),
-      steel(:kingsmead_sunny), timber(:alderby_thornby), timber(:kingsmead_crossways),
-    ]
-    24 => [
-      :line(:alderby_kingsmead, none), :line(:saltmouth_gull, some(:pylons)),
-      :plant(:gull_point, 3), steel(:blackseam_gull), :line(:falls_blackseam, none),
-      steel(:crossways_blackseam), steel(:kingsmead_crossways), timber(:fold_alderby),
-      :plant(:blackseam, 2), timber(:millbeck_slatewell), timber(:barley_saltmouth),
-    ]
-    25 => valley.towns.map(town => Order.plant(town, 3))
-    else => []
-  }
-}
-
 test "all three goals can be met" {
-  var moves = List<Move>()
-  for year in 1..=30 { moves.extend([:build(winning_orders(year)), :run_year]) }
-
-  tab = open_after(moves)
+  tab = open_after(winning_game(30) + years(1))
   expect tab.name_of(css(".charter .stars")) == "3 of 3 stars"
   expect Goal.towns.target == valley.towns.size
   expect tab.texts(css(".tally"))[1..] == ["104,484 of 100,000", "$433.5M of $300.0M"]
   expect tab.count(css(".notice")) == 0
 
   fallen = [9, 13, 20, 29].map(year => {
-    var company = Replay(moves[..2 * year - 1]).company
+    var company = Replay(winning_game(year)).company
     company.run_year().outage?.route
   })
 
