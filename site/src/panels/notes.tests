@@ -1,6 +1,7 @@
 import test_tabs { BrowserTab, css }
 import ../player {
-  in_first_storm, loop_by_high_fold, open_after, open_overloaded, spot, standing, timber, years,
+  in_first_storm, loop_by_high_fold, open_after, open_overloaded, spot, standing, timber,
+  winning_game, years,
 }
 import ../rules/company { Move }
 import ../rules/works { Order }
@@ -61,6 +62,38 @@ test "a plan says so when it fills a line at once, or relieves one" {
   tab.press_in(spot("Heron Dam – Alderby"), "enter")
   tab.click("Steel masts")
   expect tab.is_visible("It relieves Heron Dam – Alderby.")
+}
+
+fn fill_notes(tab: BrowserTab) -> List<Text> {
+  tab.texts(css(".plan .notes li"))
+    .filter(note => note.starts_with("It pushes") or note.starts_with("It fills"))
+}
+
+test "a preview names all six lines that a plan fills sooner, and not one that's full anyway" {
+  tab = open_after(winning_game(11))
+  tab.press_in(spot("Heron Dam – Alderby"), "enter")
+  tab.click("Take it down")
+  expect fill_notes(tab) == [
+    "It pushes Heron Dam – High Fold, Heron Dam – Thornby, Millbeck – Crossways and Thornby – Kingsmead to their limits at once.",
+    "It fills Slatewell – Blackseam and Blackseam – Gull Point in year 15, instead of year 16.",
+  ]
+}
+
+test "a preview names a line that the plan itself strings" {
+  tab = open_after([])
+  for title in ["Heron Dam – Thornby", "Thornby – Kingsmead"] { tab.press_in(spot(title), "enter") }
+  expect fill_notes(tab) == ["It pushes Heron Dam – Thornby to its limit at once."]
+}
+
+test "a preview names a line whose wire the plan changes, if it then fills sooner" {
+  tab = open_overloaded()
+  tab.press_in(spot("Heron Dam – Alderby"), "enter")
+  tab.click("Steel masts")
+  expect tab.is_visible("It relieves Heron Dam – Alderby.")
+  expect fill_notes(tab) == ["It fills Alderby – Kingsmead in year 3."]
+  tab.click("Build for $4.3M")
+  tab.click("Timber poles")
+  expect fill_notes(tab) == ["It pushes Heron Dam – Alderby to its limit at once."]
 }
 
 test "an overdrawn company is told to take things down, and not to buy" {
