@@ -106,3 +106,48 @@ test "a company is told that it's overdrawn just when it is, and never then to b
     expect not ["Press", "add ", "try ", "elect "].any(word => said.contains(word))
   }
 }
+
+// Reads a preview's sentences back: each line that's said to fill, when, and when it would have.
+fn lines_said_to_fill(notes: [Note], this_year: Int) -> List<(Route, Int, Int?)> {
+  notes.flat_map(note => {
+    if not (note.text.starts_with("It pushes") or note.text.starts_with("It fills")) { return [] }
+
+    years =
+      note.text.replace(",", "").replace(".", "").words().list().filter_map(word => word.to_int())
+    year = if note.text.ends_with("at once.") { this_year } else { years[0] }
+    Route.all
+      .filter(route => note.text.contains(route.title()))
+      .map(route => (route, year, years.get(1)))
+  })
+}
+
+test "a preview names just the lines that a plain model fills sooner, soonest first" (seed: u64) {
+  set_time_limit(240s)
+  var rng = random.new(seed)
+  var company = Company(), plain = Model()
+  for _ in 0..rng.below(25) {
+    order = plain.drawn_order(edit rng)
+    (company, plain) = (company.supposing([order]), plain.having([order]))
+  }
+
+  years_run = rng.below(30)
+  for _ in 0..years_run { _ = company.run_year() }
+  plain = plain.after_years(years_run)
+
+  var plan = List<Order>()
+  for _ in 0..=rng.below(6) { plan.push(plain.having(plan).drawn_order(edit rng)) }
+
+  without = plain.years_full()
+  var expected = List<(Route, Int, Int?)>()
+  for route, year in plain.having(plan).years_full() {
+    was = without.get(route)
+    if year < (was else 31) {
+      expected.push((route, year, if year == plain.year() { none } else { was }))
+    }
+  }
+
+  notes = about_plan(Outlook(company), Outlook.with_plan(company, plan))
+  said = lines_said_to_fill(notes, plain.year())
+  expect said.sorted_by(each => Int(each.0)) == expected.sorted_by(each => Int(each.0))
+  expect said == said.sorted_by(each => each.1)
+}

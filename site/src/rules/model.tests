@@ -158,6 +158,25 @@ pub fn Model.after_years(self, count: Int) -> Model {
   later
 }
 
+// The first year in which each line is full on an ordinary day, if nothing more is bought.
+pub fn Model.years_full(self) -> Map<Route, Int> {
+  var found = Map<Route, Int>(), later = copy self
+  for year in @year()..=30 {
+    for period in Period.all {
+      flow = dispatch(later.grid(period))
+      for i, route in Route.all {
+        wire = @wires[i] else continue
+        is_full = flow.carried[i].abs() > wire.megawatts * 999_900
+        if is_full and not found.has(route) { found[route] = year }
+      }
+    }
+
+    later = later.after_years(1)
+  }
+
+  found
+}
+
 // An order that a player might give: a line from the network, a stronger or weaker wire, one unit
 // more or fewer, or a line taken down.
 pub fn Model.drawn_order(self, edit rng: Rng) -> Order {

@@ -106,7 +106,31 @@ fn Outlook.first_year(self, from: Year, matches: fn(Report) -> Bool) -> Year? {
 // An old line that a plan would fill sooner. `was` is none if it would otherwise never fill.
 pub data Overload { route: Route, year: Year, was: Year? }
 
+spec fn is_full_by(outlook: Outlook, route: Route, year: Int) -> Bool {
+  any report in outlook.reports {
+    report.year <= year
+      and any period: Period { readings.is_full(report.flows.during(period), route) }
+  }
+}
+
+spec fn is_first_full(outlook: Outlook, route: Route, year: Year?) -> Bool {
+  match year {
+    some(first) => is_full_by(outlook, route, first) and not is_full_by(outlook, route, first - 1)
+    none => not is_full_by(outlook, route, 30)
+  }
+}
+
 pub fn overloads(before: Outlook, after: Outlook) -> List<Overload> {
+  // A line is listed just if, by some year, it has been full with the plan and not without it.
+  claim every route: Route {
+    result.any(each => each.route == route)
+      == any year in 1..=30 { is_full_by(after, route, year) and not is_full_by(before, route, year) }
+  }
+  claim every each in result {
+    is_first_full(after, each.route, each.year) and is_first_full(before, each.route, each.was)
+  }
+  claim every i in 1..result.size { result[i - 1].year <= result[i].year }
+
   var found = List<Overload>()
   for route in Route.all {
     if before.works.wire(route) != after.works.wire(route) { continue }
