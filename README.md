@@ -81,8 +81,11 @@ These are proved, for every network and every company, on ordinary days and a st
   leaves fewer with light, it goes by those. A town that's dark on either evening never grows, and
   no town shrinks.
 - A preview comes true. If the company buys the plan and then nothing more, every year's flows,
-  fallen line, bills and cash are exactly the preview's. Its notes, such as when a line fills or the
-  plan pays for itself, are only tested.
+  fallen line, bills and cash are exactly the preview's.
+- A preview finds just the lines that its plan fills sooner, or that fill only with it, soonest
+  first. Each has the year when it's first full on an ordinary day, with the plan and without.
+  Reading a flow as full, putting that list into sentences and the preview's other notes, such as
+  when the plan pays for itself, are only tested.
 - When a saved purchase is replayed, the company gets what it ordered, or else it's unchanged and
   the purchase is listed as refused, with its year. That a reload replays every move, and leaves out
   only what the rules refuse, is only tested.
@@ -114,6 +117,8 @@ tests, and "drawn" means made at random.
 - That the page previews and buys the plan that the player made, and that Undo and a reload bring
   back the right company. Drawn games with upgrades and removals are compared with a plain model,
   both in the rules and through the page's controls.
+- That the preview's sentences name just the lines that a plan fills sooner, in the right years and
+  order. They're read back and compared with the plain model, on drawn companies and plans.
 - That the wire buttons, the preview's list and the Build button show the quoted prices and
   trade-ins. They round them as they do the bank, to $1k, or from $1M up to $0.1M.
 - That a save that can't be read gets its notice, and that the notice of refused purchases counts
@@ -164,6 +169,9 @@ missed another's moves, the next move only brings it up to date.
 - The engineer says that a town would lose power in a storm if it would be compensated, or would get
   at least 1 kW less at some time of day. Warnings that a line will fill or a town will go short are
   about ordinary days.
+- The preview names every line that would first be full in an earlier year with the plan, or only
+  with it, even one that the plan strings or changes. The soonest come first. Lines share a sentence
+  if they fill at once, or if their years match both with the plan and without.
 - Power is "stranded" if a generator has it to spare while its network is short or runs dearer ones.
 - A line counts as full within 0.01% of its limit.
 - Taking things down is free. Losses can overdraw the company, which then can't buy anything that

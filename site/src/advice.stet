@@ -2,7 +2,7 @@
 import ./format
 import ./power/flow { Flow }
 import ./rules/calendar { Period, Year }
-import ./rules/outlook { Outlook, Overload }
+import ./rules/outlook { Outlook }
 import ./rules/readings
 import ./rules/report { Report }
 import ./rules/valley { Place, Route }
@@ -11,9 +11,7 @@ pub type Tone = good | warning | bad | plain
 pub data Note { tone: Tone, key text: Text }
 
 pub fn about_plan(before: Outlook, after: Outlook) -> List<Note> {
-  var notes = outlook.overloads(before, after).map(found => overload_note(found, before.now().year))
-  notes.truncate(3)
-  notes
+  fillings(before, after)
     + unconnected(after.now().flows.day)
     + cutbacks(before, after)
     + dimming(before, after)
@@ -22,14 +20,25 @@ pub fn about_plan(before: Outlook, after: Outlook) -> List<Note> {
     + [payback(before, after)]
 }
 
-fn overload_note(overload: Overload, this_year: Int) -> Note {
-  title = overload.route.title()
-  if overload.year == this_year {
-    return Note { tone: :bad, text: "It pushes {title} to its limit at once." }
+// Lines share a sentence if it would say the same of each.
+fn fillings(before: Outlook, after: Outlook) -> List<Note> {
+  this_year = before.now().year
+  var groups = Map<(Year, Year?), List<Text>>()
+  for found in outlook.overloads(before, after) {
+    was = if found.year == this_year { none } else { found.was }
+    groups.get_or_insert((found.year, was), []).push(found.route.title())
   }
 
-  otherwise = if overload.was is some(year) { ", instead of year {year}" } else { "" }
-  Note { tone: :warning, text: "It fills {title} in year {overload.year}{otherwise}." }
+  groups.map(((year, was), lines) => {
+    names = format.list(lines)
+    if year == this_year {
+      limit = if lines.size == 1 { "its limit" } else { "their limits" }
+      return Note { tone: :bad, text: "It pushes {names} to {limit} at once." }
+    }
+
+    otherwise = if was is some(later) { ", instead of year {later}" } else { "" }
+    Note { tone: :warning, text: "It fills {names} in year {year}{otherwise}." }
+  })
 }
 
 fn cutbacks(before: Outlook, after: Outlook) -> List<Note> {

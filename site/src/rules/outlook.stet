@@ -84,9 +84,26 @@ pub fn Outlook.is_overdrawn(self, year: Year) -> Bool {
   @records[year - 1].cash - @records[year - 1].profit < 0
 }
 
+// Whether a line has been full, at some time of an ordinary day, by the end of a year.
+spec fn is_full_by(outlook: Outlook, route: Route, year: Int) -> Bool {
+  any report in outlook.reports {
+    report.year <= year
+      and any period: Period { readings.is_full(report.flows.during(period), route) }
+  }
+}
+
+spec fn is_first_full(outlook: Outlook, route: Route, year: Year?) -> Bool {
+  match year {
+    some(first) => is_full_by(outlook, route, first) and not is_full_by(outlook, route, first - 1)
+    none => not is_full_by(outlook, route, 30)
+  }
+}
+
 // The first year in which a line is full at some time of an ordinary day, or with `counts_storms`,
 // of any day.
 pub fn Outlook.year_full(self, route: Route, from: Year = 1, counts_storms: Bool = false) -> Year? {
+  claim if from == 1 and not counts_storms { is_first_full(self, route, result) }
+
   @first_year(from, report => Period.all.any(period => {
     readings.is_full(report.flows.during(period), route)
       or (counts_storms and readings.is_full(report.flow(period, true), route))
@@ -103,44 +120,42 @@ fn Outlook.first_year(self, from: Year, matches: fn(Report) -> Bool) -> Year? {
   @reports.first_where(report => report.year >= from and matches(report))?.year
 }
 
-// An old line that a plan would fill sooner. `was` is none if it would otherwise never fill.
+// A route whose line a plan would fill sooner. `was` is none if it would otherwise never fill.
 pub data Overload { route: Route, year: Year, was: Year? }
 
-spec fn is_full_by(outlook: Outlook, route: Route, year: Int) -> Bool {
-  any report in outlook.reports {
-    report.year <= year
-      and any period: Period { readings.is_full(report.flows.during(period), route) }
-  }
-}
-
-spec fn is_first_full(outlook: Outlook, route: Route, year: Year?) -> Bool {
-  match year {
-    some(first) => is_full_by(outlook, route, first) and not is_full_by(outlook, route, first - 1)
-    none => not is_full_by(outlook, route, 30)
+// By some year, the line has been full with the plan and not without it.
+spec fn fills_sooner(before: Outlook, after: Outlook, route: Route) -> Bool {
+  any year in 1..=30 {
+    is_full_by(after, route, year) and not is_full_by(before, route, year)
   }
 }
 
 pub fn overloads(before: Outlook, after: Outlook) -> List<Overload> {
-  // A line is listed just if, by some year, it has been full with the plan and not without it.
   claim every route: Route {
-    result.any(each => each.route == route)
-      == any year in 1..=30 { is_full_by(after, route, year) and not is_full_by(before, route, year) }
+    result.any(each => each.route == route) == fills_sooner(before, after, route)
   }
+
   claim every each in result {
     is_first_full(after, each.route, each.year) and is_first_full(before, each.route, each.was)
   }
+
   claim every i in 1..result.size { result[i - 1].year <= result[i].year }
 
-  var found = List<Overload>()
-  for route in Route.all {
-    if before.works.wire(route) != after.works.wire(route) { continue }
-    year = after.year_full(route) else continue
-    was = before.year_full(route)
-    if was is some(otherwise) and otherwise <= year { continue }
-    found.push(Overload { route, year, was })
+  found = Route.all.filter_map(route => overload_of(before, after, route))
+  prove every route in Route.all {
+    if overload_of(before, after, route) is some(one) { found.has(one) and one.route == route }
   }
 
   found.sorted_by(overload => overload.year)
+}
+
+fn overload_of(before: Outlook, after: Outlook, route: Route) -> Overload? {
+  claim (result is not none) == fills_sooner(before, after, route)
+
+  year = try after.year_full(route)
+  was = before.year_full(route)
+  if was is some(otherwise) and otherwise <= year { return none }
+  Overload { route, year, was }
 }
 
 // The year from whose end the company is always at least as rich with the plan as without it.
