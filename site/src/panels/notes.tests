@@ -38,6 +38,27 @@ test "a town that's short of generators isn't told about a full line on another 
   expect notes.any(note => note.starts_with("You’re 10.0 MW short in Saltmouth. No spare power"))
 }
 
+const all_is_well = "All’s well along the wires."
+
+test "on a quiet night, the engineer names the times of day that have trouble" {
+  tab = open_after(winning_game(1))
+  tab.click("Night")
+  expect not tab.is_visible(all_is_well)
+  expect notes_in(tab) == ["You’re short of power by day and in the evening."]
+  tab.click("Evening")
+  expect notes_in(tab)[0]
+    .starts_with("You’re 13.4 MW short in High Fold, Alderby, Millbeck, Kingsmead and Saltmouth.")
+}
+
+test "all's well when no time of day has trouble" {
+  orders = [Order.line(:heron_alderby, none), timber(:heron_fold), timber(:heron_thornby)]
+  tab = open_after(years(29) + [Move.build(orders)])
+  for period in ["Day", "Evening", "Night"] {
+    tab.click(period)
+    expect tab.is_visible(all_is_well)
+  }
+}
+
 test "looking ahead past a drought still warns of a town's next shortage" {
   tab = open_after([:build([timber(:heron_fold)])])
   tab.type("Look ahead to year", "26")
