@@ -113,8 +113,22 @@ fn payback(before: Outlook, after: Outlook) -> Note {
   Note { tone: :good, text: "It pays for itself in year {year}." }
 }
 
-// What an engineer would say about one time of day in one year, with the most urgent first.
+spec fn is_all_well(ahead: Outlook, flow: Flow) -> Bool {
+  every place: Place {
+    readings.stranded(flow, place) <= 0
+      and not (place.is_town() and ahead.works.reaches(place) and readings.is_short(flow, place))
+  }
+}
+
+// What an engineer would say about one time of day in one year, with the most urgent first. No
+// notes means that all's well.
 pub fn about_network(ahead: Outlook, year: Year, period: Period, in_storm: Bool) -> List<Note> {
+  claim if result.is_empty() {
+    every time: Period { is_all_well(ahead, ahead.in_year(year).flows.during(time)) }
+  }
+
+  claim if calendar.has_storm(year) { not result.is_empty() }
+
   shown = ahead.in_year(year)
   flow = shown.flow(period, in_storm)
   fallen = if in_storm { shown.outage?.route } else { none }

@@ -107,6 +107,36 @@ test "a company is told that it's overdrawn just when it is, and never then to b
   }
 }
 
+fn times_named(notes: [Note], opening: Str) -> List<Period> {
+  Period.all.filter(
+    time => notes.any(note => note.text.starts_with(opening) and note.text.contains(time.name))
+  )
+}
+
+test "with nothing else to say, the engineer names just the times that have trouble" (seed: u64) {
+  var rng = random.new(seed)
+  ahead = Outlook(drawn_company(edit rng))
+  (shortage_opening, stranding_opening) = ("You’re short of power", "Power is stranded")
+  for shown in ahead.reports {
+    short = Period.all.filter(
+      time => valley.towns.any(
+        town => ahead.works.reaches(town) and readings.is_short(shown.flows.during(time), town)
+      )
+    )
+    stranded = Period.all.filter(
+      time => Place.all.any(place => readings.stranded(shown.flows.during(time), place) > 0)
+    )
+
+    notes = about_network(ahead, shown.year, Period.all[rng.below(3)], false)
+    has_other_notes = notes.any(
+      note => not (note.text.starts_with(shortage_opening)
+        or note.text.starts_with(stranding_opening))
+    )
+    expect times_named(notes, shortage_opening) == if has_other_notes { [] } else { short }
+    expect times_named(notes, stranding_opening) == if has_other_notes { [] } else { stranded }
+  }
+}
+
 // Reads a preview's sentences back: each line that's said to fill, when, and when it would have.
 fn lines_said_to_fill(notes: [Note], this_year: Int) -> List<(Route, Int, Int?)> {
   notes.flat_map(note => {
