@@ -86,6 +86,9 @@ These are proved, for every network and every company, on ordinary days and a st
   first. Each has the year when it's first full on an ordinary day, with the plan and without.
   Reading a flow as full, putting that list into sentences and the preview's other notes, such as
   when the plan pays for itself, are only tested.
+- The engineer is left with nothing to report only if, at all three times of day, no town that the
+  company has reached is short and no power is stranded, and never in a storm year. Working out
+  what's stranded, and that the page says "All's well" just then, are only tested.
 - When a saved purchase is replayed, the company gets what it ordered, or else it's unchanged and
   the purchase is listed as refused, with its year. That a reload replays every move, and leaves out
   only what the rules refuse, is only tested.
@@ -128,8 +131,8 @@ tests, and "drawn" means made at random.
 - That a held key counts once, and that a tab that missed another's moves doesn't save over them.
 - What the page shows, including stranded power, the goals and the engineer's notes. It rounds power
   to 0.1 MW. Page tests read back its figures, tables, bars, sag and lit houses. On drawn companies,
-  the advice on a shortage is tried out, and the notes for a later year are compared with those
-  given when it comes.
+  the advice on a shortage is tried out, the times of day that are said to have trouble are checked,
+  and the notes for a later year are compared with those given when it comes.
 - What the storm's switch shows, and what the engineer and the preview say of a storm.
 - That a phone's map opens large enough to read, and that the timeline's labels don't overlap.
 
@@ -172,6 +175,9 @@ missed another's moves, the next move only brings it up to date.
 - The preview names every line that would first be full in an earlier year with the plan, or only
   with it, even one that the plan strings or changes. The soonest come first. Lines share a sentence
   if they fill at once, or if their years match both with the plan and without.
+- The engineer's notes are about the time of day that's shown. If there are none, the engineer names
+  each time of day in that year when a town that the company has reached is short, and each when
+  power is stranded. Only if there's no such time is all said to be well.
 - Power is "stranded" if a generator has it to spare while its network is short or runs dearer ones.
 - A line counts as full within 0.01% of its limit.
 - Taking things down is free. Losses can overdraw the company, which then can't buy anything that

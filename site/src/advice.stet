@@ -113,10 +113,13 @@ fn payback(before: Outlook, after: Outlook) -> Note {
   Note { tone: :good, text: "It pays for itself in year {year}." }
 }
 
+spec fn is_left_short(ahead: Outlook, flow: Flow, place: Place) -> Bool {
+  place.is_town() and ahead.works.reaches(place) and readings.is_short(flow, place)
+}
+
 spec fn is_all_well(ahead: Outlook, flow: Flow) -> Bool {
   every place: Place {
-    readings.stranded(flow, place) <= 0
-      and not (place.is_town() and ahead.works.reaches(place) and readings.is_short(flow, place))
+    not is_left_short(ahead, flow, place) and readings.stranded(flow, place) <= 0
   }
 }
 
@@ -133,12 +136,32 @@ pub fn about_network(ahead: Outlook, year: Year, period: Period, in_storm: Bool)
   flow = shown.flow(period, in_storm)
   fallen = if in_storm { shown.outage?.route } else { none }
   can_buy = not ahead.is_overdrawn(year)
-  (if can_buy { first_step(ahead) } else { overdraft(year) })
+  notes = (if can_buy { first_step(ahead) } else { overdraft(year) })
     + unconnected(shown.flows.during(period))
     + shortage(ahead, flow, fallen, can_buy)
     + stranding(flow, can_buy)
     + almanac(ahead, year)
     + next_trouble(ahead, year)
+  if notes.is_empty() { troubled_times(ahead, shown) } else { notes }
+}
+
+fn troubled_times(ahead: Outlook, shown: Report) -> List<Note> {
+  claim result.is_empty() == every time: Period { is_all_well(ahead, shown.flows.during(time)) }
+
+  short = Period.all.filter(time => not short_towns(ahead, shown.flows.during(time)).is_empty())
+  stranded = Period.all.filter(time => not stranded_sites(shown.flows.during(time)).is_empty())
+  times_note("You’re short of power", short) + times_note("Power is stranded", stranded)
+}
+
+fn times_note(trouble: Str, times: [Period]) -> List<Note> {
+  if times.is_empty() { return [] }
+  [Note { tone: :bad, text: "{trouble} {format.list(times.map(time => Text(during(time))))}." }]
+}
+
+table during(time: Period) -> Str {
+  :day     => "by day"
+  :evening => "in the evening"
+  :night   => "at night"
 }
 
 fn overdraft(year: Year) -> List<Note> {
@@ -164,8 +187,14 @@ fn unconnected(flow: Flow) -> List<Note> {
   [Note { tone: :plain, text: "No line leads from {titles(idle)} to a town yet." }]
 }
 
+fn short_towns(ahead: Outlook, flow: Flow) -> List<Place> {
+  claim result.is_empty() == every place: Place { not is_left_short(ahead, flow, place) }
+
+  valley.towns.filter(town => ahead.works.reaches(town) and readings.is_short(flow, town))
+}
+
 fn shortage(ahead: Outlook, flow: Flow, fallen: Route?, can_buy: Bool) -> List<Note> {
-  short = valley.towns.filter(town => ahead.works.reaches(town) and readings.is_short(flow, town))
+  short = short_towns(ahead, flow)
   Cause.all.flat_map(cause => {
     shortage_note(
       flow,
@@ -199,8 +228,14 @@ fn shortage_note(flow: Flow, short: [Place], cause: Cause, can_buy: Bool) -> Lis
   [Note { tone: :bad, text: "You’re {format.amount(missing)} short in {titles(short)}. {why}." }]
 }
 
+fn stranded_sites(flow: Flow) -> List<Place> {
+  claim result.is_empty() == every place: Place { readings.stranded(flow, place) <= 0 }
+
+  Place.all.filter(place => readings.stranded(flow, place) > 0)
+}
+
 fn stranding(flow: Flow, can_buy: Bool) -> List<Note> {
-  held = Place.all.filter(place => readings.stranded(flow, place) > 0)
+  held = stranded_sites(flow)
   if held.is_empty() { return [] }
 
   problem = "With {full_lines(flow)} full, power is stranded at {titles(held)}."
@@ -210,8 +245,12 @@ fn stranding(flow: Flow, can_buy: Bool) -> List<Note> {
 
 // An event is announced two years ahead.
 fn almanac(ahead: Outlook, this_year: Year) -> List<Note> {
+  claim if calendar.has_storm(this_year) { not result.is_empty() }
+
   var notes = List<Note>()
   for year in this_year..=min(this_year + 2, calendar.last_year) {
+    invariant if year > this_year and calendar.has_storm(this_year) { not notes.is_empty() }
+
     event = calendar.event_in(year) else continue
     outcome = if event == :storm { " {storm_damage(ahead.in_year(year))}" } else { "" }
     notes.push(Note {

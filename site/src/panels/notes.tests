@@ -50,6 +50,16 @@ test "on a quiet night, the engineer names the times of day that have trouble" {
     .starts_with("You’re 13.4 MW short in High Fold, Alderby, Millbeck, Kingsmead and Saltmouth.")
 }
 
+test "power that's stranded at another time is named, in the year that's shown" {
+  // In year 30, the two towns want 19.4 MW in the evening, and the dam and the diesel make 18. By
+  // day there's enough, but diesel runs while the dam is held to 11.4 MW by Alderby's full line.
+  tab = open_after([:build([timber(:heron_fold), :plant(:alderby, 3)])])
+  tab.click("Night")
+  expect not notes_in(tab).any(note => note.contains("stranded"))
+  tab.type("Look ahead to year", "30")
+  expect notes_in(tab) == ["You’re short of power in the evening.", "Power is stranded by day."]
+}
+
 test "all's well when no time of day has trouble" {
   orders = [Order.line(:heron_alderby, none), timber(:heron_fold), timber(:heron_thornby)]
   tab = open_after(years(29) + [Move.build(orders)])
