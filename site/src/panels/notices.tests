@@ -32,6 +32,28 @@ test "a save that can't be read gets a notice, which stays dismissed" {
   expect notices_in(tab).is_empty()
 }
 
+test "a reload brings back the notice of a lost save only until it's dismissed" {
+  tab = open_with_save("[nonsense")
+  tab.reload()
+  expect notices_in(tab) == [unreadable]
+  tab.click("Dismiss")
+  tab.reload()
+  expect notices_in(tab).is_empty()
+
+  // A save that's damaged later gets a notice of its own, even if it's damaged in the same way.
+  tab.store(:local, "game", each("[nonsense", `{"moves":["sell_up"]}`))
+  tab.reload()
+  expect notices_in(tab) == [unreadable]
+}
+
+test "a reload doesn't bring back the notice of a lost save after starting over" {
+  tab = open_with_save(`{"moves":["sell_up"]}`)
+  tab.click("New game")
+  tab.click("Start over")
+  tab.reload()
+  expect notices_in(tab).is_empty() and standing(tab)[..2] == ["1 of 30", "$8.0M"]
+}
+
 test "a saved purchase that's refused gets a notice, until there's a new game" {
   tab = open_after([:run_year, too_dear, :run_year])
   expect standing(tab)[..2] == ["3 of 30", "$8.7M"]
