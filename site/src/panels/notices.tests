@@ -1,6 +1,8 @@
+import json
 import random
 import test_tabs { BrowserTab, css, open_blank_tab, open_tab }
-import ../player { open_after, standing, timber, years }
+import ../game { Saved }
+import ../player { open_after, save_unheard, spot, standing, timber, years }
 import ../rules/company { Move }
 import ../rules/model { Model }
 
@@ -137,6 +139,79 @@ test "the notice of a lost save goes when another tab saves a sound game" {
   tab = open_with_save("[nonsense")
   _ = open_after(years(5))
   expect standing(tab)[0] == "6 of 30" and notices_in(tab).is_empty()
+}
+
+test "in drawn play by two tabs, a reload tells of just the damage that the player hasn't settled" {
+  set_time_limit(240s)
+  var rng = random.new(each(0..10))
+  tabs = [open_with_save("[nonsense"), open_tab("/")]
+
+  // Each damage is known by the step that did it. These are the one that's in the save and still to
+  // be told of, and the one that each tab's notice is about.
+  var unsettled: Int? = 0
+  var told: List<Int?> = [some(0), some(0)]
+  for step in 1..=24 {
+    at = rng.below(2)
+    tab = tabs[at]
+    match rng.below(10) {
+      0 | 1 => {
+        tab.store(:local, "game", "[damage {step}", is_heard: rng.chance(0.5))
+        unsettled = step
+      }
+      2 => {
+        if rng.chance(0.5) { tab.click("Run the year") } else { save_unheard(tab, years(step)) }
+        unsettled = none
+      }
+      3 => {
+        tab.click("New game")
+        tab.click("Start over")
+        unsettled = none
+      }
+      4..=6 => if not notices_in(tab).is_empty() {
+        (saved, shown) = (tab.stored(:local, "game"), tabs.map(standing))
+        tab.click("Dismiss")
+        expect notices_in(tab).is_empty() and tabs.map(standing) == shown
+        if json.try_decode<Saved>(saved else "") is not none {
+          expect tab.stored(:local, "game") == saved
+        }
+
+        if told[at] == unsettled { unsettled = none }
+      }
+      else => {
+        tab.reload()
+        expect notices_in(tab) == if unsettled is none { [] } else { [unreadable] }
+        told[at] = unsettled
+      }
+    }
+  }
+}
+
+test "Dismiss leaves alone a game that another tab has saved since, though this one missed it" {
+  tab = open_with_save("[nonsense")
+  save_unheard(tab, years(5))
+  tab.click("Dismiss")
+  tab.reload()
+  expect standing(tab)[0] == "6 of 30" and notices_in(tab).is_empty()
+}
+
+test "Dismiss drops no tab's plan, nor a game that an open tab can still save" {
+  playing = open_after(years(5))
+  tabs = [playing, open_with_save("[nonsense")]
+  for tab in tabs { tab.press_in(spot("Alderby – Millbeck"), "enter") }
+  tabs[1].click("Dismiss")
+  expect tabs.all(tab => tab.count(css(".plan")) == 1)
+  playing.click("Build for $1.8M")
+  playing.reload()
+  expect standing(playing)[0] == "6 of 30"
+}
+
+test "dismissing an old notice doesn't settle the same damage to a later game" {
+  tab = open_with_save("[nonsense")
+  tab.click("Run the year")
+  tab.store(:local, "game", "[nonsense")
+  tab.click("Dismiss")
+  tab.reload()
+  expect notices_in(tab) == [unreadable]
 }
 
 test "refused purchases stay dismissed through moves in any tab, and through Undo" {
