@@ -94,12 +94,15 @@ These are proved, for every network and every company, on ordinary days and a st
   only what the rules refuse, is only tested.
 - New game and Play again erase the game only once the player has said yes in a dialog. Undo doesn't
   ask, and can take back every move, one at a time.
+- Dismissing a notice writes to the save only if that still holds text that can't be read. Browsers
+  have no lock for this, so it would miss another tab's save from the last few milliseconds.
 
 The proofs have these limits:
 
 - They don't cover the solver, which decides how much each generator makes and each line carries.
   A network whose lines carried nothing would satisfy them.
-- Apart from the dialog, they don't cover the page: its controls, its saving or what it shows.
+- Apart from the dialog and what a dismissal writes, they don't cover the page: its controls, its
+  saving or what it shows.
 - They take the tables of prices, places and routes as given, and don't rule out a crash.
 
 So these are only tested. A "model" here is a second, simpler version of the rules, written for the
@@ -124,8 +127,10 @@ tests, and "drawn" means made at random.
   order. They're read back and compared with the plain model, on drawn companies and plans.
 - That the wire buttons, the preview's list and the Build button show the quoted prices and
   trade-ins. They round them as they do the bank, to $1k, or from $1M up to $0.1M.
-- That a save that can't be read gets its notice, and that the notice of refused purchases counts
-  all those in the save, which is compared with the plain model on drawn saves.
+- That a save that can't be read gets its notice, and that a reload brings it back only until it's
+  settled, through drawn play in two tabs.
+- That the notice of refused purchases counts all those in the save, which is compared with the
+  plain model on drawn saves.
 - That a place or a route comes into view when it takes the keyboard's focus, and that pressing one
   doesn't move the map.
 - That a held key counts once, and that a tab that missed another's moves doesn't save over them.
@@ -138,9 +143,13 @@ tests, and "drawn" means made at random.
 
 A saved game is checked as it's read, and replayed under today's rules, with storms and trade-ins.
 One that can't be read starts a new game, with a notice that stays until it's dismissed or another
-game takes its place. A purchase that the rules refuse is skipped, and a notice says how many were,
-and the year of the first. They stay in the save until Undo or New game removes them, so that notice
-returns after a reload, even if it was dismissed.
+game takes its place. Dismissing it, or starting over, marks the damaged text as known, so a reload
+doesn't bring the notice back, unless the browser refuses to store that. A save that's damaged later
+gets a notice of its own.
+
+A purchase that the rules refuse is skipped, and a notice says how many were, and the year of the
+first. They stay in the save until Undo or New game removes them, so that notice returns after a
+reload, even if it was dismissed.
 
 A plan isn't saved until it's built, so a reload or a move in another tab drops it. In a tab that
 missed another's moves, the next move only brings it up to date.

@@ -2,6 +2,7 @@
 import json { Json }
 import storage
 import ./consent { Agreed }
+import ./damage { Damage }
 import ./rules/calendar { Period, Year }
 import ./rules/company { Move }
 import ./rules/outlook { Outlook }
@@ -15,7 +16,9 @@ pub data Saved { moves: List<Move> = [] }
 
 pub Saved is Json
 
-live saved = storage.slot("game", Saved {}, on.outside_change: take_outside_change())
+pub const save_key = "game"
+
+live saved = storage.slot(save_key, Saved {}, on.outside_change: take_outside_change())
 
 live replay = Replay(@saved.value.moves)
 pub live company = @replay.company
@@ -23,15 +26,27 @@ pub live outlook = Outlook(@company)
 
 // The next move replaces a save that can't be read, but the player may not have seen the notice
 // yet.
-pub var has_lost_save = @saved.is_unreadable
+var lost_save: Damage? = damage.find()
+pub live has_lost_save = @lost_save is not none
 
 // Refused purchases stay in the save, so the page remembers which of them the player knows about.
 var dismissed: List<Refusal> = []
 live are_all_dismissed = @dismissed.starts_with(@replay.refusals)
 pub live refusals_to_report: List<Refusal> = if @are_all_dismissed { [] } else { @replay.refusals }
 
-pub fn dismiss_lost_save() { @has_lost_save = false }
-pub fn dismiss_refusals() { @dismissed = @replay.refusals }
+pub fn dismiss_lost_save() {
+  claim never uses Storage.set except [Damage.mark_as_known]
+
+  // Once a game has replaced the lost one, any damage in the save is new, however alike it looks.
+  if @lost_save is some(lost) and @saved.found is none { lost.mark_as_known() }
+  @lost_save = none
+}
+
+pub fn dismiss_refusals() {
+  claim never uses Storage.set
+
+  @dismissed = @replay.refusals
+}
 
 // The draft has the orders of each step, for Undo, and the plan has only their net effect.
 var draft: List<List<Order>> = []
@@ -98,7 +113,10 @@ pub fn undo() {
 
 pub fn start_over(_agreed: Agreed) {
   save([])
-  @has_lost_save = false
+
+  // That writes nothing if there were no moves, so a damaged save may still be there.
+  if damage.find() is some(left) { left.mark_as_known() }
+  @lost_save = none
   @selection = none
   @wants_storm = false
 }
@@ -114,7 +132,7 @@ fn save(moves: List<Move>) {
 }
 
 fn take_outside_change() {
-  @has_lost_save = false
+  @lost_save = none
   catch_up()
 }
 

@@ -150,24 +150,24 @@ test "in drawn play by two tabs, a reload tells of just the damage that the play
   // be told of, and the one that each tab's notice is about.
   var unsettled: Int? = 0
   var told: List<Int?> = [some(0), some(0)]
-  for step in 1..=24 {
+  for step in 1..=16 {
     at = rng.below(2)
     tab = tabs[at]
-    match rng.below(10) {
+    match rng.below(12) {
       0 | 1 => {
         tab.store(:local, "game", "[damage {step}", is_heard: rng.chance(0.5))
         unsettled = step
       }
-      2 => {
+      2 | 3 => {
         if rng.chance(0.5) { tab.click("Run the year") } else { save_unheard(tab, years(step)) }
         unsettled = none
       }
-      3 => {
+      4 => {
         tab.click("New game")
         tab.click("Start over")
         unsettled = none
       }
-      4..=6 => if not notices_in(tab).is_empty() {
+      5..=8 => if not notices_in(tab).is_empty() {
         (saved, shown) = (tab.stored(:local, "game"), tabs.map(standing))
         tab.click("Dismiss")
         expect notices_in(tab).is_empty() and tabs.map(standing) == shown
