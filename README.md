@@ -10,10 +10,12 @@ sag as they fill, and turn red when they're full. In a storm year, a switch on t
 days when a line is down. The aim is to end with all eight towns fully lit, 100,000 people with
 light and $300M in the bank. The game is saved in your browser.
 
-It's written in Stet, whose pages are experimental, and has only been tried in Chromium.
+A player needs a recent browser with JavaScript and WebAssembly turned on. Without either, the page
+says so in place of the game, and leaves the save alone. It's written in Stet, whose pages are
+experimental and need Safari 16.4, Chrome 109 or Firefox 121. It has only been tried in Chromium.
 
     stet run --watch    # serves it at http://127.0.0.1:8080 (needs Node 22.15 or later)
-    stet test           # a few of the tests need Chromium
+    stet test           # a few of the tests need Chromium, as do all that --scripts adds
     stet prove
     stet release        # writes the site to site/dist
 
@@ -140,6 +142,7 @@ tests, and "drawn" means made at random.
   and the notes for a later year are compared with those given when it comes.
 - What the storm's switch shows, and what the engineer and the preview say of a storm.
 - That a phone's map opens large enough to read, and that the timeline's labels don't overlap.
+- That a browser which can't start the game is told what it needs, and that no other is.
 
 A saved game is checked as it's read, and replayed under today's rules, with storms and trade-ins.
 One that can't be read starts a new game, with a notice that stays until it's dismissed or another
@@ -197,7 +200,8 @@ missed another's moves, the next move only brings it up to date.
 
 ## The code
 
-Everything is under site/src.
+The game is under site/src. site/index.html has the sentence for a browser that can't start it, and
+test/ has scripts that open the built site in Chromium with settings that page tests can't change.
 
 - power/ knows nothing of the game. A linear program proposes the flows in floating point, and
   flow.stet follows it in whole watts, by steps that can't unbalance a junction or pass a limit.

@@ -48,6 +48,8 @@
 /* The map jumps to the keyboard's focus, since the page can't scroll to a place that's still gliding. */
 .map :has(.hotspot:focus-visible) { transition: none; }
 
+.cannot-play { margin: 30dvh 1.5rem 0; font: 1.25rem var(--font-heading); text-align: center; }
+
 .gain { color: var(--gain); }
 .loss { color: var(--full); }
 
