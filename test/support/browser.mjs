@@ -99,5 +99,30 @@ class Tab {
     await this.until(() => location.protocol === "http:" && document.readyState === "complete");
   }
 
+  async openWithSave(text) {
+    await this.open();
+    await this.run((text) => {
+      localStorage.setItem("game", text);
+      document.body.replaceChildren();
+    }, text);
+    await this.open();
+    await this.until(() => document.querySelector(".standing"));
+  }
+
+  boxes(selector) {
+    return this.run((selector) => [...document.querySelectorAll(selector)]
+      .map((element) => element.getBoundingClientRect().toJSON()), selector);
+  }
+
+  // The pointer stays where it pressed, as a player's does.
+  async click(selector) {
+    const [{ x, y, width, height }] = await this.boxes(selector);
+    const press = { x: x + width / 2, y: y + height / 2, button: "left", clickCount: 1 };
+    for (const type of ["mouseMoved", "mousePressed", "mouseReleased"]) {
+      await this.send("Input.dispatchMouseEvent", { type, ...press });
+    }
+    await this.run(() => new Promise((done) => requestAnimationFrame(() => setTimeout(done))));
+  }
+
   text() { return this.run(() => document.body.innerText); }
 }
