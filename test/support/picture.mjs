@@ -47,8 +47,8 @@ export class Picture {
 
   // Between the lightest and the darkest of what's in a box.
   contrastIn(box) {
-    const sorted = this.colors(box).sort((one, other) => luminance(one) - luminance(other));
-    return contrast(sorted[0], sorted.at(-1));
+    const levels = this.colors(box).map(luminance);
+    return (Math.max(...levels) + 0.05) / (Math.min(...levels) + 0.05);
   }
 
   // The most that any spot in a box differs from the same spot in another picture.
@@ -64,8 +64,9 @@ export function contrast(one, other) {
   return Math.max(a / b, b / a);
 }
 
-function luminance(color) {
-  const [red, green, blue] = color.map((byte) => byte / 255)
-    .map((part) => (part <= 0.04045 ? part / 12.92 : ((part + 0.055) / 1.055) ** 2.4));
-  return 0.2126 * red + 0.7152 * green + 0.0722 * blue;
+const light = Array.from({ length: 256 }, (_, byte) => byte / 255)
+  .map((part) => (part <= 0.04045 ? part / 12.92 : ((part + 0.055) / 1.055) ** 2.4));
+
+function luminance([red, green, blue]) {
+  return 0.2126 * light[red] + 0.7152 * light[green] + 0.0722 * light[blue];
 }
