@@ -142,6 +142,8 @@ tests, and "drawn" means made at random.
   and the notes for a later year are compared with those given when it comes.
 - What the storm's switch shows, and what the engineer and the preview say of a storm.
 - That a phone's map opens large enough to read, and that the timeline's labels don't overlap.
+- That in Chromium's dark and light high-contrast themes, the words, icons, bars and chosen buttons
+  stand out on eight screens, the timeline's legend matches its bars, and the shown year is marked.
 - That a browser which can't start the game is told what it needs, and that no other is.
 
 A saved game is checked as it's read, and replayed under today's rules, with storms and trade-ins.
@@ -191,6 +193,9 @@ missed another's moves, the next move only brings it up to date.
   each time of day in that year when a town that the company has reached is short, and each when
   power is stranded. Only if there's no such time is all said to be well.
 - Power is "stranded" if a generator has it to spare while its network is short or runs dearer ones.
+- In a high-contrast theme, the map keeps its own colors and the rest takes the theme's. On the
+  timeline, demand is hollow, sales are solid and the forecast is gray, and the year that's shown is
+  outlined. A plan's gains stay blue, and its losses red.
 - A line counts as full within 0.01% of its limit.
 - Taking things down is free. Losses can overdraw the company, which then can't buy anything that
   costs money. The engineer goes by the bank as it stands in the year that's shown, before that year

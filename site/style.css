@@ -45,6 +45,16 @@
   svg * { animation: none !important; transition: none !important; }
 }
 
+@media (forced-colors: active) {
+  /* A chosen button keeps its own colors, and its yellow focus ring wouldn't show on white. */
+  [aria-pressed="true"], [aria-selected="true"] { outline-color: CanvasText; }
+
+  /* A theme would paint a progress bar like the page behind it. */
+  progress { forced-color-adjust: none; background: Canvas; outline: 1px solid CanvasText; }
+  progress::-webkit-progress-value { background: CanvasText; }
+  progress::-moz-progress-bar { background: CanvasText; }
+}
+
 /* The map jumps to the keyboard's focus, since the page can't scroll to a place that's still gliding. */
 .map :has(.hotspot:focus-visible) { transition: none; }
 

@@ -58,6 +58,12 @@ function survey() {
   return { words, marks, chosen };
 }
 
+function partlyFilledBars() {
+  return [...(document.querySelector(":modal") ?? document).querySelectorAll("progress")]
+    .filter((bar) => bar.position > 0.05 && bar.position < 0.95)
+    .map((bar) => bar.getBoundingClientRect().toJSON());
+}
+
 // Bars overlap, so each kind of mark is pictured with the others hidden.
 async function pictureOfOnly(tab, kind) {
   await tab.run((kind) => {
@@ -81,6 +87,11 @@ async function* faultsOnScreen(tab) {
   for (const { text, box, others } of chosen) {
     const isLike = (other) => contrast(fill(box), fill(other)) < forMarks;
     if (others.some(isLike)) yield `"${text}" doesn't look chosen`;
+  }
+
+  for (const bar of await tab.run(partlyFilledBars)) {
+    const end = whole.color(bar.x + bar.width - 4, bar.y + bar.height / 2);
+    if (contrast(fill(bar), end) < forMarks) yield "a progress bar doesn't show how full it is";
   }
 
   const bare = await pictureOfOnly(tab, null);

@@ -16,3 +16,10 @@ small { display: block; color: var(--muted-foreground); font-size: 0.75rem; }
 .price { display: flex; align-items: center; gap: 0.35rem; font-size: 0.9rem; font-weight: 600; }
 
 .units { display: grid; grid-template-columns: 1fr auto auto; align-items: center; gap: 0.35rem; }
+
+/* The look doesn't let a theme recolor a chosen button, so the tint above would stay. */
+@media (forced-colors: active) {
+  .wires button[aria-pressed="true"] { border-color: Highlight; background: Highlight; color: HighlightText; }
+  .wires small { color: inherit; }
+  .wires :global(.tower) { stroke: currentColor; }
+}

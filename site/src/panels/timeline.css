@@ -35,3 +35,21 @@ input::-moz-range-thumb { width: calc(100% / var(--years)); border: 0; }
 
 @media (width < 1200px) { .event-title { display: none; } }
 @media (width < 640px) { .year:not(:nth-child(5n)) .number { visibility: hidden; } }
+
+/* A theme would paint every bar like the page. Its own colors may be too alike to tell five kinds
+   apart, so a plan's gains and losses have a blue and a red that show on both black and white. */
+@media (forced-colors: active) {
+  .bars div, .legend span::before { forced-color-adjust: none; }
+  .bars .wanted, .legend .wanted::before { box-shadow: inset 0 0 0 1px CanvasText; }
+  .wanted { --bar: Canvas; }
+  .sold { --bar: CanvasText; }
+  .forecast { --bar: color-mix(in srgb, CanvasText, Canvas); }
+  .gained { --bar: #1a7fff; }
+  .lost { --bar: #f03524; }
+
+  .year.shown { outline: 2px solid Highlight; outline-offset: -1px; }
+  .chart:has(:focus-visible) .shown { outline: 5px double Highlight; }
+
+  /* That outline goes behind an event's label, and not through its letters. */
+  .event { z-index: 1; pointer-events: none; }
+}
