@@ -4,6 +4,16 @@ import ./rules/company { Move }
 
 with test_tabs
 
+test "a first year goes as README.md shows" {
+  tab = open_tab("/")
+  tab.click(spot("Alderby – Kingsmead"))
+  expect tab.texts(css(".plan .figures"))[..3]
+    == ["$309k → $2.9M", "2,400 → 8,000", "$54.8M → $104.7M"]
+  tab.click("Build for $1.4M")
+  tab.click("Run the year")
+  expect standing(tab) == ["2 of 30", "$9.5M", "$3.0M", "7,843"]
+}
+
 test "the valley is lit for the chosen time of day" {
   tab = open_tab("/")
   expect tab.count(css(".time-evening .scenery")) == 1

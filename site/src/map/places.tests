@@ -35,3 +35,16 @@ test "a lit town gains houses, and a dark one doesn't" {
   later = open_after(years(15))
   expect (houses(later, :alderby), houses(later, :millbeck)) == ((5, 5), (0, 4))
 }
+
+test "the smelter comes to Slatewell in year 15, and wants 15 MW at all hours" {
+  tab = open_after([])
+  smelter = css("[data-buildings=slatewell] .smelter")
+  tab.type("Look ahead to year", "14")
+  expect caption(tab, :slatewell) == "wants 4.0 MW" and tab.count(smelter) == 0
+
+  tab.type("Look ahead to year", "15")
+  expect caption(tab, :slatewell) == "wants 19.1 MW" and tab.count(smelter) == 1
+  expect tab.texts(css(".banner span")) == ["The smelter", "Looking at year 15"]
+  tab.click("Night")
+  expect caption(tab, :slatewell) == "wants 16.8 MW"
+}

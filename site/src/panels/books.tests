@@ -1,5 +1,5 @@
 import test_tabs { BrowserTab, css }
-import ../player { open_after, timber, years }
+import ../player { open_after, spot, standing, timber, years }
 
 with test_tabs
 
@@ -51,4 +51,22 @@ test "a storm's repair and compensation are in the books, which still add up" {
   tab.click("Compensation")
   tab.click("Run the year")
   expect cells(tab).size == 6 * 8 and not tab.has_text(css(".sums"), "repair")
+}
+
+test "a company that has scrapped everything has empty books, and nothing to call on" {
+  tab = open_after([])
+  tab.click(spot("Heron Dam"))
+  tab.click("Remove a dam turbine")
+  tab.click(spot("Heron Dam – Alderby"))
+  tab.click("Take it down")
+  tab.click("Go ahead")
+  expect standing(tab) == ["1 of 30", "$8.0M", "$0", "0"]
+
+  // A selection would hide Cheapest first anyway.
+  tab.click("Close")
+  expect not tab.is_visible("Cheapest first")
+  tab.click("Generators")
+  expect tab.is_visible("You have no generators.")
+  tab.click("Lines")
+  expect tab.is_visible("You have no lines.")
 }

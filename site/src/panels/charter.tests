@@ -9,6 +9,7 @@ with test_tabs
 test "all three goals can be met" {
   tab = open_after(winning_game(30) + years(1))
   expect tab.name_of(css(".charter .stars")) == "3 of 3 stars"
+  expect tab.texts(css(".verdict")) == ["The valley can be seen from space."]
   expect Goal.towns.target == valley.towns.size
   expect tab.texts(css(".tally"))[1..] == ["104,484 of 100,000", "$433.5M of $300.0M"]
   expect tab.count(css(".notice")) == 0
@@ -43,6 +44,7 @@ test "a company that builds nothing meets no goal, and can play again" {
   tab.click("Run the year")
   expect tab.texts(css("aside h2"))[0] == "Thirty years on"
   expect tab.name_of(css(".charter .stars")) == "0 of 3 stars"
+  expect tab.texts(css(".verdict")) == ["The candle makers have nothing to fear from you."]
   expect tab.is_disabled("Run the year")
 
   // The line's 8 MW lights 5,063 people, at 1,580 W each.
@@ -67,4 +69,11 @@ test "Play again doesn't erase a finished game until the player agrees" {
   tab.click("Play again")
   tab.reload()
   expect standing(tab)[0] == "30 of 30"
+}
+
+test "a company that stops buying after year 24 meets just one goal" {
+  tab = open_after(winning_game(24) + years(7))
+  expect tab.texts(css(".tally")) == ["7 of 8", "94,268 of 100,000", "$451.7M of $300.0M"]
+  expect tab.name_of(css(".charter .stars")) == "1 of 3 stars"
+  expect tab.texts(css(".verdict")) == ["It’s a respectable little company."]
 }

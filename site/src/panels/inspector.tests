@@ -86,3 +86,13 @@ test "a town says how the storm holds back its growth" {
     "All its 3,542 people have light, but only 1,724 in the storm, so 86 more are coming."
   )
 }
+
+test "a solar site, a wind site and a bare junction each say what they're good for" {
+  tab = open_after([])
+  tab.click(spot("Sunny Bank"))
+  expect tab.has_text(css(".units small"), "It gives 80% by day, and 10% in the evening.")
+  tab.click(spot("Gale Moor"))
+  expect tab.has_text(css(".units small"), "It gives 40% in the evening, and 70% at night.")
+  tab.click(spot("Crossways"))
+  expect tab.texts(css(".inspector .summary")) == ["Nobody lives here, but lines can meet."]
+}

@@ -24,6 +24,23 @@ fn open_with_save(text: Str) -> BrowserTab {
   tab
 }
 
+// Players' browsers hold the next two tests' texts, so they're written out in full.
+test "a game that an earlier page saved opens as it did" {
+  tab = open_with_save(
+    `{"moves":[{"build":[{"plant":["kingsmead",1]},{"line":["heron_alderby",null]},{"line":["alderby_kingsmead","timber"]}]},"run_year"]}`
+  )
+  expect standing(tab) == ["2 of 30", "$5.0M", "−$1.0M", "1,960"]
+  expect notices_in(tab).is_empty()
+}
+
+test "a save that an earlier page marked as known gets no notice, and a new game replaces it" {
+  tab = open_with_save("known to be damaged: [nonsense")
+  expect standing(tab)[..2] == ["1 of 30", "$8.0M"] and notices_in(tab).is_empty()
+  tab.click("Run the year")
+  tab.reload()
+  expect standing(tab)[..2] == ["2 of 30", "$8.3M"] and notices_in(tab).is_empty()
+}
+
 test "a save that can't be read gets a notice, which stays dismissed" {
   tab = open_with_save("[nonsense")
   expect standing(tab)[..2] == ["1 of 30", "$8.0M"]
