@@ -1,5 +1,5 @@
 import random { Rng }
-import ./player
+import ./rules/samples { timber }
 import ./rules/storm
 import ./power/dispatch { dispatch }
 import ./power/grid { Grid, Line }
@@ -65,7 +65,7 @@ test "in a storm, a shortage is blamed on the fallen line only if that would bri
 
 test "power beyond the fallen line isn't called spare if the towns there want it" {
   // Kingsmead and Alderby want 9.4 MW and Millbeck 3, so the dam's 12 MW are all spoken for.
-  lines = [Route.alderby_kingsmead, :alderby_millbeck, :fold_alderby].map(player.timber)
+  lines = [Route.alderby_kingsmead, :alderby_millbeck, :fold_alderby].map(timber)
   ahead = Outlook(Company().supposing(lines))
   flow = storm.flow_without(ahead.now().flows.evening, :fold_alderby)
   expect readings.has_spare_power(flow, :alderby)

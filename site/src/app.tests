@@ -1,6 +1,7 @@
 import test_tabs { css, open_blank_tab, open_tab }
-import ./player { open_after, save_unheard, spot, standing, years }
+import ./player { open_after, save_unheard, spot, standing }
 import ./rules/company { Move }
+import ./rules/samples { years }
 
 with test_tabs
 

@@ -2,8 +2,9 @@
 import random
 import test_tabs { BrowserTab, css }
 import ./format
-import ./player { open_after, spot, standing, years }
+import ./player { cells, open_after, spot, standing }
 import ./rules/model { Model }
+import ./rules/samples { timber, years }
 import ./rules/valley { towns }
 
 with test_tabs
@@ -44,7 +45,7 @@ fn Session.order(edit self, order: Order) {
       // Picking an empty route plans timber poles, which is a step of its own for Undo.
       @tab.press_in(spot(route.from.title), "enter")
       @tab.press_in(spot(route.title()), "enter")
-      if planned.wires[Int(route)] is none { @draft.push(@orders() + [player.timber(route)]) }
+      if planned.wires[Int(route)] is none { @draft.push(@orders() + [timber(route)]) }
       @tab.click(match (wire, @now.wires[Int(route)]) {
         (some(kind), _) => "{kind.title}"
         (none, some(_)) => "Take it down"
@@ -107,11 +108,11 @@ fn Session.expect_the_page_to_agree(self) {
 
   expect @tab.texts(css(".plan .figures")) == figures
 
-  (books, cells) = (planned.books(), @tab.texts(css(".books tbody td")))
+  (books, bills) = (planned.books(), cells(@tab))
   width = if [9, 13, 20, 29].has(planned.year()) { 8 } else { 6 }
-  expect cells.size == width * towns.size
+  expect bills.size == width * towns.size
   for i, town in towns {
-    (row, at) = (cells[width * i..width * (i + 1)], Int(town))
+    (row, at) = (bills[width * i..width * (i + 1)], Int(town))
     expect row[..3] == [town.title, format.count(planned.people[at]), format.count(books.lit[at])]
     expect row[4..6] == [format.count(books.sold[at]), format.exact_money(70 * books.sold[at])]
     if width == 8 { expect row[7] == format.exact_money(books.compensation[at]) }

@@ -1,7 +1,8 @@
 import random
 import test_tabs { BoundingBox, BrowserTab, css, wait }
-import ../player { open_after, spot, timber, years }
+import ../player { open_after, spot }
 import ../rules/company { Move }
+import ../rules/samples { timber, years }
 import ../rules/valley { Place, Route }
 import ../rules/works
 

@@ -1,5 +1,6 @@
 import test_tabs { BrowserTab, css }
-import ../player { open_after, open_overloaded, years }
+import ../player { open_after, open_overloaded }
+import ../rules/samples { years }
 
 with test_tabs
 

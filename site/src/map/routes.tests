@@ -1,9 +1,10 @@
 import test_tabs { BrowserTab, css }
-import ../player { open_after, open_overloaded, timber }
+import ../player { open_after, open_overloaded }
 import ../power/dispatch { dispatch }
 import ../power/flow { Flow }
 import ../power/grid { Grid, Junction }
 import ../rules/report { Report }
+import ../rules/samples { timber }
 import ../rules/works { Works }
 
 with test_tabs

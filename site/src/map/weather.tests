@@ -1,12 +1,12 @@
 import test_tabs { BrowserTab, css, open_tab }
-import ../player { in_first_storm, loop_by_high_fold, open_after, spot, standing, timber, years }
+import ../player { cells, open_after, spot, standing }
+import ../rules/samples { in_first_storm, loop_by_high_fold, pylons, timber, years }
 
 with test_tabs
 
 const switch = "Show the storm"
 
 fn tags(tab: BrowserTab) -> List<Text> { tab.texts(css(".network .tag text")) }
-fn cells(tab: BrowserTab) -> List<Text> { tab.texts(css(".books tbody td")) }
 
 test "the switch shows the weather, the broken line and the dark town, at any time of day" {
   tab = open_after(years(8))
@@ -51,7 +51,7 @@ test "running a year turns the switch off, and building doesn't" {
 }
 
 test "a storm that fells nothing still has its weather" {
-  tab = open_after(in_first_storm([:line(:heron_alderby, some(:pylons))]))
+  tab = open_after(in_first_storm([pylons(:heron_alderby)]))
   tab.click(switch)
   expect tab.count(css(".weather")) == 1 and tags(tab) == ["4.1"]
 }

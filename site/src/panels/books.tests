@@ -1,5 +1,6 @@
 import test_tabs { BrowserTab, css }
-import ../player { open_after, spot, standing, timber, years }
+import ../player { cells, open_after, spot, standing }
+import ../rules/samples { steel, timber, years }
 
 with test_tabs
 
@@ -7,8 +8,6 @@ with test_tabs
 fn open_with_diesel() -> BrowserTab {
   open_after([:build([timber(:alderby_kingsmead), :plant(:kingsmead, 1)])])
 }
-
-fn cells(tab: BrowserTab) -> List<Text> { tab.texts(css(".books tbody td")) }
 
 test "the bills and the costs add up to the profit" {
   // Diesel makes 1.4 × 5 × 365 = 2,555 units at $90, and the dam the other 54,228 at $4.
@@ -30,7 +29,7 @@ test "diesel runs only while the line from the dam is full" {
 }
 
 test "lines are listed with the fullest first" {
-  tab = open_after([:build([timber(:alderby_kingsmead), :line(:heron_alderby, some(:steel))])])
+  tab = open_after([:build([timber(:alderby_kingsmead), steel(:heron_alderby)])])
   tab.click("Lines")
 
   // Kingsmead passes 8 MW in year 3, when it has 7,717 people at 1,040 W.

@@ -1,6 +1,7 @@
 import test_tabs { css }
-import ../player { open_after, spot, standing, winning_game, winning_orders, years }
+import ../player { open_after, spot, standing }
 import ../rules/replay { Replay }
+import ../rules/samples { winning_game, winning_orders, years }
 import ../rules/valley
 import ../rules/works { Works }
 

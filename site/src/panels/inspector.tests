@@ -1,6 +1,7 @@
 import test_tabs { BrowserTab, css }
-import ../player { in_first_storm, loop_by_high_fold, open_after, spot, timber, years }
+import ../player { open_after, spot }
 import ../rules/model
+import ../rules/samples { in_first_storm, loop_by_high_fold, timber, years }
 
 with test_tabs
 

@@ -1,6 +1,7 @@
 import test_tabs { BrowserTab, css }
-import ../player { open_after, timber, winning_game }
+import ../player { open_after }
 import ../rules/company { Move }
+import ../rules/samples { timber, winning_game }
 
 with test_tabs
 

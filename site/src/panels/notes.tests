@@ -1,9 +1,9 @@
 import test_tabs { BrowserTab, css }
-import ../player {
-  in_first_storm, loop_by_high_fold, open_after, open_overloaded, spot, standing, timber,
-  winning_game, years,
-}
+import ../player { open_after, open_overloaded, spot, standing }
 import ../rules/company { Move }
+import ../rules/samples {
+  in_first_storm, loop_by_high_fold, pylons, steel, timber, winning_game, years,
+}
 import ../rules/works { Order }
 
 with test_tabs
@@ -128,7 +128,7 @@ test "a preview names a line whose wire the plan changes, if it then fills soone
 }
 
 test "an overdrawn company is told to take things down, and not to buy" {
-  tab = open_after([:build([:plant(:heron_dam, 0), :line(:heron_fold, some(:steel))])] + years(2))
+  tab = open_after([:build([:plant(:heron_dam, 0), steel(:heron_fold)])] + years(2))
   expect standing(tab)[1] == "−$304k"
   expect notes_in(tab) == [
     "The company is overdrawn in year 3, so it can’t buy anything. Taking things down saves upkeep.",
@@ -170,7 +170,7 @@ test "the engineer names just the towns that would lose power, and says if nothi
       [timber(:heron_thornby), timber(:thornby_kingsmead), timber(:alderby_kingsmead)],
       "days, and Alderby, Thornby and Kingsmead would lose power.",
     ),
-    ([:line(:heron_alderby, some(:pylons))], "As things stand, you have none."),
+    ([pylons(:heron_alderby)], "As things stand, you have none."),
   )
   expect storm_notes(open_after(in_first_storm(orders)))[0].contains(words)
 }

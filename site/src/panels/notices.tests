@@ -1,10 +1,11 @@
 import json
 import random
-import test_tabs { BrowserTab, css, open_blank_tab, open_tab }
+import test_tabs { BrowserTab, css, open_tab }
 import ../game { Saved }
-import ../player { open_after, save_unheard, spot, standing, timber, years }
+import ../player { open_after, open_with_save, save_unheard, spot, standing }
 import ../rules/company { Move }
 import ../rules/model { Model }
+import ../rules/samples { pylons, timber, years }
 
 with test_tabs
 
@@ -16,13 +17,6 @@ const one_in_year_2 =
 const too_dear = Move.build([:plant(:far_falls, 1)])
 
 fn notices_in(tab: BrowserTab) -> List<Text> { tab.texts(css(".notice p")) }
-
-fn open_with_save(text: Str) -> BrowserTab {
-  tab = open_blank_tab()
-  tab.store(:local, "game", text)
-  tab.visit("/")
-  tab
-}
 
 // Players' browsers hold the next two tests' texts, so they're written out in full.
 test "a game that an earlier page saved opens as it did" {
@@ -259,6 +253,6 @@ test "a dismissal doesn't hide a later loss" {
 
 test "a save from before storms gets the notice if it can no longer pay for a purchase" {
   // With no storm, year 9 would have left $13.6M. It now leaves $12.4M.
-  tab = open_after(years(9) + [Move.build([:line(:alderby_kingsmead, some(:pylons))])])
+  tab = open_after(years(9) + [Move.build([pylons(:alderby_kingsmead)])])
   expect notices_in(tab) == [one_in_year_2.replace("year 2", "year 10")]
 }

@@ -1,7 +1,8 @@
 import test_tabs { css, open_tab }
 import ../format
-import ../player { open_after, spot, standing, timber, years }
+import ../player { open_after, spot, standing }
 import ../rules/model { Model }
+import ../rules/samples { pylons, timber, years }
 import ../rules/valley { Route }
 
 with test_tabs
@@ -148,7 +149,7 @@ test "a plan that's only affordable with its trade-in can be built, and opens ag
 }
 
 test "a trade-in that covers the new wire takes off just its price" {
-  tab = open_after(years(8) + [:build([:line(:heron_alderby, some(:pylons))])])
+  tab = open_after(years(8) + [:build([pylons(:heron_alderby)])])
   tab.click(spot("Heron Dam – Alderby"))
   tab.click("Timber poles")
   expect tab.texts(css(".orders b, .orders small")) == ["$0", "The trade-in takes off $1.2M."]
@@ -208,12 +209,7 @@ test "the preview warns of an expensive line that would overload an old one" {
   // The dam's 12 MW all get out, by its two lines. Pylons would tie those into a loop. With 8 MW on
   // the short side, the long side gets y, where 18y + 13.5(y − 1) = 10.8 × 8 + 1.44(4 − y), so
   // 3.2077 MW.
-  tab = open_after([
-    :build([
-      :line(:alderby_kingsmead, some(:timber)), :line(:heron_fold, some(:timber)),
-      :line(:fold_millbeck, some(:timber)),
-    ]),
-  ])
+  tab = open_after([:build(model.opening)])
   tab.click(spot("Alderby – Millbeck"))
   tab.click("Great pylons")
   expect tab.texts(css(".figures"))[1] == "12,000 → 11,207"

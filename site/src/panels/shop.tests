@@ -1,5 +1,6 @@
 import test_tabs { css, open_tab }
-import ../player { open_after, spot, standing, years }
+import ../player { open_after, spot, standing }
+import ../rules/samples { pylons, years }
 
 with test_tabs
 
@@ -17,7 +18,7 @@ test "the wire buttons show the prices after a trade-in, or in full once the lin
 }
 
 test "timber that a trade-in makes free isn't called built" {
-  tab = open_after(years(8) + [:build([:line(:heron_alderby, some(:pylons))])])
+  tab = open_after(years(8) + [:build([pylons(:heron_alderby)])])
   tab.click(spot("Heron Dam – Alderby"))
   expect tab.texts(css(".wires .price")) == ["$0", "$1.9M", "Built"]
 }

@@ -1,5 +1,6 @@
 import test_tabs { BrowserTab, css, open_tab }
-import ../player { open_after, spot, standing, years }
+import ../player { open_after, spot, standing }
+import ../rules/samples { years }
 
 with test_tabs
 

@@ -3,6 +3,7 @@ import random
 import ./catalog { Wire }
 import ./model { Model }
 import ./replay { Replay }
+import ./samples { years }
 
 test "cash pays for purchases, and takes in each year's profit" {
   company = Replay([:run_year, :build([:plant(:thornby, 2)])]).company
@@ -20,9 +21,9 @@ test "a plan that's too dear, or impossible in any part, is refused whole" {
 }
 
 test "there's no thirty-first year" {
-  var company = Replay(List.filled(30, Move.run_year)).company
+  var company = Replay(years(30)).company
   expect company.is_finished() and company.year() == 30
-  expect Replay(List.filled(31, Move.run_year)).company == company
+  expect Replay(years(31)).company == company
   expect not company.build([:plant(:thornby, 1)])
 }
 
@@ -52,7 +53,7 @@ test "a line that was taken down in an earlier purchase brings nothing, then or 
 }
 
 test "an old wire brings as much as a new one, and a storm's repair goes by the full price" {
-  var company = Replay(List.filled(8, Move.run_year)).company
+  var company = Replay(years(8)).company
   expect company.build([dam_line(:steel)]) and company.cash == 8_375_204
   outcome = company.run_year()
   expect outcome.outage?.route == some(:heron_alderby)
@@ -122,8 +123,7 @@ test "a whole drawn game agrees with a plain model, and so does any part of its 
 }
 
 test "a company that's overdrawn can take things down, but can't buy" {
-  var company =
-    Replay([Move.build([:line(:heron_alderby, none)])] + List.filled(14, Move.run_year)).company
+  var company = Replay([Move.build([:line(:heron_alderby, none)])] + years(14)).company
   expect company.cash == 8_000_000 - 14 * 600_000
   expect not company.build([:plant(:heron_dam, 0), :plant(:alderby, 1)])
   expect company.build([:plant(:heron_dam, 0)])

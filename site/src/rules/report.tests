@@ -1,15 +1,11 @@
 import random
-import ../player { timber, years }
 import ../power/best { expect_best, expect_fair }
 import ./company { Move }
 import ./readings
 import ./replay { Replay }
+import ./samples { account_of, kilowatts, kilowatts_to, timber, winning_game, years }
 
 fn first_year(orders: [works.Order]) -> Report { Report(Works().after(orders), first_census(), 1) }
-
-fn account_of(report: Report, town: Place) -> Account {
-  report.account(town) else panic("no such town")
-}
 
 test "the first year's books, worked out by hand" {
   // Alderby takes 1.8 MW for 10 hours, 2.4 MW for 5 and 1.08 MW for 9, or 14,497.8 MWh a year.
@@ -33,10 +29,6 @@ test "towns grow by how many of their people have light" {
   expect census.get(:saltmouth) == 12_000
 }
 
-fn kilowatts(flow: Flow, towns: [Place]) -> List<Int> {
-  towns.map(town => (readings.delivered(flow, town) + 500) / 1000)
-}
-
 // Three towns in a row, whose only power is the diesel at the far end.
 fn on_barley_end_diesel(sets: works.Units) -> Day {
   first_year([
@@ -48,10 +40,10 @@ fn on_barley_end_diesel(sets: works.Units) -> Day {
 }
 
 test "a town's diesel lights that town before any other" {
-  expect kilowatts(on_barley_end_diesel(1).evening, [:barley_end, :alderby, :kingsmead])
+  expect kilowatts_to(on_barley_end_diesel(1).evening, [:barley_end, :alderby, :kingsmead])
     == [2000, 0, 0]
-  expect kilowatts(on_barley_end_diesel(1).day, [:barley_end]) == [1650]
-  expect kilowatts(on_barley_end_diesel(2).evening, [:barley_end]) == [2200]
+  expect kilowatts_to(on_barley_end_diesel(1).day, [:barley_end]) == [1650]
+  expect kilowatts_to(on_barley_end_diesel(2).evening, [:barley_end]) == [2200]
 }
 
 test "a town's diesel stays idle while cheaper power can get through" {
@@ -63,8 +55,8 @@ test "a town's diesel stays idle while cheaper power can get through" {
 }
 
 test "the other towns get equal fractions of whatever a town's diesel has to spare" {
-  expect kilowatts(on_barley_end_diesel(1).day, [:alderby, :kingsmead]) == [89, 261]
-  expect kilowatts(on_barley_end_diesel(2).evening, [:alderby, :kingsmead]) == [460, 1340]
+  expect kilowatts_to(on_barley_end_diesel(1).day, [:alderby, :kingsmead]) == [89, 261]
+  expect kilowatts_to(on_barley_end_diesel(2).evening, [:alderby, :kingsmead]) == [460, 1340]
 }
 
 fn evening_after(moves: [Move]) -> Flow {
@@ -73,22 +65,10 @@ fn evening_after(moves: [Move]) -> Flow {
 }
 
 test "a town that power passes through gets its quarter, though less is delivered in all" {
-  flow = evening_after([
-    :build([
-      timber(:alderby_kingsmead), timber(:heron_fold), timber(:fold_millbeck),
-      timber(:millbeck_crossways), timber(:crossways_saltmouth),
-    ]),
-    :run_year,
-    :run_year,
-    :run_year,
-    :build([:plant(:heron_dam, 2), timber(:heron_thornby)]),
-    :run_year,
-    :build([timber(:millbeck_kingsmead), timber(:thornby_kingsmead)]),
-  ])
-
-  expect kilowatts(flow, [:alderby]) == [724]
-  expect (readings.demand(flow, :alderby) + 500) / 1000 == 2894
-  expect (readings.generated(flow, :heron_dam) + 500) / 1000 == 21_589
+  flow = evening_after(winning_game(5))
+  expect kilowatts_to(flow, [:alderby]) == [724]
+  expect kilowatts(readings.demand(flow, :alderby)) == 2894
+  expect kilowatts(readings.generated(flow, :heron_dam)) == 21_589
 }
 
 test "when a line can't bring each town a quarter, all get the same fraction, smelter included" {
@@ -97,12 +77,13 @@ test "when a line can't bring each town a quarter, all get the same fraction, sm
   expect readings.carried(flow, :heron_alderby) == 8 * megawatt
 
   // After two storms, Alderby wants 5.51 MW. The others want 3.84, 19.096 and 8.96.
-  expect kilowatts(flow, [:alderby, :millbeck, :slatewell, :kingsmead]) == [1178, 821, 4084, 1916]
+  expect kilowatts_to(flow, [:alderby, :millbeck, :slatewell, :kingsmead])
+    == [1178, 821, 4084, 1916]
 }
 
 test "beyond what they're owed, towns take each quarter in the order of their bills" {
   flow = first_year([timber(:alderby_kingsmead)]).flows.evening
-  expect kilowatts(flow, [:alderby, :kingsmead]) == [2400, 5600]
+  expect kilowatts_to(flow, [:alderby, :kingsmead]) == [2400, 5600]
 }
 
 // Walks out from the first junction of each island, and drops the voltage along every line by Ohm's

@@ -1,7 +1,10 @@
-import ../player { in_first_storm, loop_by_high_fold, timber, years }
 import ./readings
 import ./replay { Replay }
-import ./report { Account, Outage, Report }
+import ./report { Outage, Report }
+import ./samples {
+  account_of, in_first_storm, kilowatts, kilowatts_to, loop_by_high_fold, pylons, steel, timber,
+  years,
+}
 import ./valley { Place }
 import ./works { Order }
 import ./calendar
@@ -16,11 +19,10 @@ fn felled(orders: [Order], people: [(Place, Size)] = []) -> Route? {
 }
 
 test "great pylons never fall, however much depends on them" {
-  pylons = Order.line(:heron_alderby, some(:pylons))
-  expect felled([pylons]) is none
+  expect felled([pylons(:heron_alderby)]) is none
   expect felled([:line(:heron_alderby, none)]) is none
-  expect felled([pylons, timber(:gale_falls)]) == Route.gale_falls
-  expect felled([:line(:heron_alderby, some(:steel))]) == Route.heron_alderby
+  expect felled([pylons(:heron_alderby), timber(:gale_falls)]) == Route.gale_falls
+  expect felled([steel(:heron_alderby)]) == Route.heron_alderby
 }
 
 test "a longer line falls if it's within 10 kW of the worst, and no further" {
@@ -55,13 +57,10 @@ fn first_storm(orders: List<Order>) -> (Report, Report) {
 }
 
 fn outage_of(year: Report) -> Outage { year.outage else panic("nothing fell") }
-fn account_of(year: Report, town: Place) -> Account { year.account(town) else panic("no town") }
 
-fn gained(years: (Report, Report), town: Place) -> Int {
-  account_of(years.1, town).people - account_of(years.0, town).people
+fn gained(reports: (Report, Report), town: Place) -> Int {
+  account_of(reports.1, town).people - account_of(reports.0, town).people
 }
-
-fn kilowatts(watts: Int) -> Int { (watts + 500) / 1000 }
 
 test "the only line falls, and Alderby is dark for 60 days and doesn't grow" {
   expect Replay(years(8)).company.cash == 12_635_204
@@ -88,12 +87,13 @@ test "a diesel set that's idle on ordinary days carries part of a town through t
 }
 
 test "steel is back in 30 days, and great pylons cost nothing" {
-  (steel, _) = first_storm([:line(:heron_alderby, some(:steel))])
-  expect (outage_of(steel).days, steel.repair(), steel.compensation()) == (30, 456_000, 407_800)
+  (on_steel, _) = first_storm([steel(:heron_alderby)])
+  expect (outage_of(on_steel).days, on_steel.repair(), on_steel.compensation())
+    == (30, 456_000, 407_800)
 
-  (pylons, next) = first_storm([:line(:heron_alderby, some(:pylons))])
-  expect pylons.outage is none and (pylons.repair(), pylons.compensation()) == (0, 0)
-  expect gained((pylons, next), :alderby) == 177
+  (on_pylons, next) = first_storm([pylons(:heron_alderby)])
+  expect on_pylons.outage is none and (on_pylons.repair(), on_pylons.compensation()) == (0, 0)
+  expect gained((on_pylons, next), :alderby) == 177
 }
 
 test "a loop loses its longest line, and no power" {
@@ -127,8 +127,7 @@ test "the longer of the dam's two lines falls, and the towns share what the othe
   expect down.route == :heron_thornby and readings.is_full(down.flows.evening, :heron_alderby)
 
   towns = [Place.alderby, :thornby, :kingsmead]
-  expect towns.map(town => kilowatts(readings.delivered(down.flows.evening, town)))
-    == [2_896, 1_044, 4_060]
+  expect kilowatts_to(down.flows.evening, towns) == [2_896, 1_044, 4_060]
   expect towns.map(town => account_of(year, town).units_lost) == [826, 462, 1_554]
   expect year.compensation() == 568_400
 }

@@ -1,3 +1,5 @@
+import ./samples { pylons, steel, timber }
+
 test "the company starts with one dam and one village" {
   expect Place.all.filter(place => Works().reaches(place)) == [:heron_dam, :alderby]
   expect Works().upkeep() == 648_000  // That's 4% of $15M and of 12 km at $100,000.
@@ -5,8 +7,8 @@ test "the company starts with one dam and one village" {
 
 test "only what's new is paid for" {
   works = Works()
-  expect works.price_of(:line(:heron_alderby, some(:timber))) == 0
-  expect works.price_of(:line(:heron_alderby, some(:steel))) == 4_260_000
+  expect works.price_of(timber(:heron_alderby)) == 0
+  expect works.price_of(steel(:heron_alderby)) == 4_260_000
   expect works.price_of(:line(:heron_alderby, none)) == 0
   expect works.price_of(:plant(:heron_dam, 3)) == 30_000_000
   expect works.price_of(:plant(:heron_dam, 0)) == 0
@@ -34,9 +36,8 @@ test "a quarter of the old wire's price comes off a different one, down to nothi
 }
 
 test "what's left of a trade-in doesn't come off the rest of the plan" {
-  works = Works().after([:line(:heron_alderby, some(:pylons))])
-  expect works.price_of_all([:line(:heron_alderby, some(:timber)), :plant(:alderby, 3)])
-    == 1_800_000
+  works = Works().after([pylons(:heron_alderby)])
+  expect works.price_of_all([timber(:heron_alderby), :plant(:alderby, 3)]) == 1_800_000
 }
 
 test "an order that a later one replaces isn't charged" {
