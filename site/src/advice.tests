@@ -1,11 +1,12 @@
 import random { Rng }
-import ./rules/samples { timber }
-import ./rules/storm
+import ./rules/census { first_census }
+import ./rules/day { flow_without }
 import ./power/dispatch { dispatch }
 import ./power/grid { Grid, Line }
 import ./rules/company { Company }
 import ./rules/model { Model }
 import ./rules/report { Report }
+import ./rules/samples { timber }
 import ./rules/works { Order, Works }
 
 // A network that has grown from the dam, and a town with a diesel set, which it may not reach.
@@ -67,14 +68,14 @@ test "power beyond the fallen line isn't called spare if the towns there want it
   // Kingsmead and Alderby want 9.4 MW and Millbeck 3, so the dam's 12 MW are all spoken for.
   lines = [Route.alderby_kingsmead, :alderby_millbeck, :fold_alderby].map(timber)
   ahead = Outlook(Company().supposing(lines))
-  flow = storm.flow_without(ahead.now().flows.evening, :fold_alderby)
+  flow = flow_without(ahead.now().flows.evening, :fold_alderby)
   expect readings.has_spare_power(flow, :alderby)
   expect cause_for(flow, some(:fold_alderby), :high_fold) == :no_power
 }
 
 test "even a few watts' shortage behind a full line is blamed on that line" {
   // At 1,020 W each, these people want 880 W more than the line can bring from a 12 MW dam.
-  var census = report.first_census()
+  var census = first_census()
   census[:alderby] = 7_844
   expect_true_causes(Outlook(Company()), Report(Works(), census, 2).flows.evening)
 }

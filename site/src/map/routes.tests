@@ -3,6 +3,7 @@ import ../player { open_after, open_overloaded }
 import ../power/dispatch { dispatch }
 import ../power/flow { Flow }
 import ../power/grid { Grid, Junction }
+import ../rules/census { first_census }
 import ../rules/report { Report }
 import ../rules/samples { timber }
 import ../rules/works { Works }
@@ -31,7 +32,7 @@ test "a wire sags with its load, and turns red at its limit" {
 
 test "a wire that's a hair under its limit is red just when the rules call it full" {
   // In year 6, these people want 1,100 W each.
-  var census = report.first_census()
+  var census = first_census()
   census[:alderby] = 7_272
   flow = Report(Works(), census, 6).flows.evening
   expect readings.carried(flow, :heron_alderby) == 7_999_200

@@ -1,7 +1,9 @@
 // The company over its thirty years. A game is a list of moves, and everything follows from those.
 import json { Json }
 import ./calendar { Period, Year, last_year }
-import ./report { Census, Report }
+import ./census { Census, first_census, lists_the_towns }
+import ./day
+import ./report { Report }
 import ./valley
 import ./works { Order, Works }
 
@@ -24,16 +26,10 @@ pub type Company {
   // Every dollar is accounted for.
   claim @cash == starting_cash + @records.sum(record => record.profit) - @spent
   claim @records.size <= 30
-  claim report.lists_the_towns(@census)
+  claim lists_the_towns(@census)
 
 pub fn Company.new() -> Company {
-  Company {
-    works: Works(),
-    census: report.first_census(),
-    cash: starting_cash,
-    spent: 0,
-    records: [],
-  }
+  Company { works: Works(), census: first_census(), cash: starting_cash, spent: 0, records: [] }
 }
 
 pub fn Company.is_finished(self) -> Bool { @records.size == last_year }
@@ -91,17 +87,11 @@ pub fn Company.run_year(edit self) -> Report {
   // The year is run on this company's own lines and generators, for its own people.
   claim result.year == min(old @records.size + 1, 30)
   claim every period: Period {
-    report.is_grid_of(
-      result.flows.during(period).grid,
-      old @works,
-      old @census,
-      result.year,
-      period,
-    )
+    day.is_grid_of(result.flows.during(period).grid, old @works, old @census, result.year, period)
   }
 
   claim every period: Period {
-    report.is_within_ratings(result.flows.during(period), old @works)
+    day.is_within_ratings(result.flows.during(period), old @works)
   }
 
   claim report.is_storm_of(result.outage, result.flows, old @works, result.year)

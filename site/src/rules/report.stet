@@ -1,87 +1,14 @@
 // One year of running the company's works: the flows, the bills and the profit.
-import ../power/dispatch { dispatch }
 import ../power/flow { Flow }
-import ../power/grid { Grid, Junction, Line, megawatt }
+import ../power/grid { Grid }
 import ./billing { Bill, watt_hours_per_unit }
 import ./calendar { Period, Year }
-import ./catalog { Wire }
+import ./catalog
+import ./census { Census, lists_the_towns }
+import ./day { Day, is_grid_of, is_within_ratings, lacks_only }
 import ./storm
 import ./valley { Place, Route }
 import ./works { Works }
-
-pub type Census = Map<Place, Size>
-
-pub spec fn lists_the_towns(census: Census) -> Bool {
-  every place: Place { census.has(place) == place.is_town() }
-}
-
-pub fn first_census() -> Census {
-  claim lists_the_towns(result)
-  claim every town in valley.towns { result.get(town) == town.people }
-
-  Map.of(valley.towns, town => (town, town.people))
-}
-
-// A flow has a junction for each Place and a line for each Route, in their order.
-pub type Day { pub readonly day: Flow, pub readonly evening: Flow, pub readonly night: Flow }
-  claim @day.grid.junctions.size == Place.all.size
-  claim @evening.grid.junctions.size == Place.all.size
-  claim @night.grid.junctions.size == Place.all.size
-  claim @day.grid.lines.size == Route.all.size
-  claim @evening.grid.lines.size == Route.all.size
-  claim @night.grid.lines.size == Route.all.size
-
-pub fn Day.during(self, period: Period) -> read Flow {
-  match period {
-    :day => @day
-    :evening => @evening
-    :night => @night
-  }
-}
-
-// The grid has just these works' lines and generators, and these people, at this time of this year.
-pub spec fn is_grid_of(
-  grid: Grid,
-  works: Works,
-  census: Census,
-  year: Year,
-  period: Period,
-) -> Bool {
-  grid.junctions.size == Place.all.size
-    and grid.lines.size == Route.all.size
-    and (every route: Route { is_line_of(grid.lines[Int(route)], route, works.wire(route)) })
-    and (every place: Place {
-      here = grid.junctions[Int(place)]
-      here.demand == calendar.demand(place, census.get(place) else 0, year, period)
-        and if place.plant is some(plant) {
-          here.capacity == works.units(place) * calendar.output(plant, year, period)
-            and here.cost == calendar.fuel_price(plant, year)
-        } else {
-          here.capacity == 0
-        }
-    })
-}
-
-pub spec fn is_line_of(line: Line, route: Route, wire: Wire?) -> Bool {
-  line.from == Int(route.from)
-    and line.to == Int(route.to)
-    and if wire is some(kind) {
-      line.limit == kind.megawatts * 1_000_000 and identical(line.ohms, route.ohms(kind))
-    } else {
-      line.limit == 0
-    }
-}
-
-// No route carries more than its wire is rated for, and no place makes more than its generators
-// are.
-pub spec fn is_within_ratings(flow: Flow, works: Works) -> Bool {
-  (every route: Route {
-    flow.carried[Int(route)].abs() <= (works.wire(route)?.megawatts else 0) * 1_000_000
-  })
-    and (every place: Place {
-      flow.generated[Int(place)] <= works.units(place) * (place.plant?.megawatts else 0) * 1_000_000
-    })
-}
 
 // A line that a storm has felled, and how each day goes until it's back.
 pub type Outage {
@@ -111,7 +38,7 @@ pub spec fn is_outage_of(down: Outage, flows: Day, works: Works) -> Bool {
   down.days == (if wire == :timber { 60 } else { 30 })
     and 10 * down.repair == wire.price_per_km * down.route.km
     and (every period: Period {
-      storm.lacks_only(down.flows.during(period).grid, flows.during(period).grid, down.route)
+      lacks_only(down.flows.during(period).grid, flows.during(period).grid, down.route)
     })
 }
 
@@ -190,12 +117,7 @@ pub fn Report.new(works: Works, census: Census, year: Year) -> Report {
     place.is_town() or watt_hours_received(result.flows, result.outage, place) == 0
   }
 
-  flows = Day {
-    day: flow_for(works, census, year, :day),
-    evening: flow_for(works, census, year, :evening),
-    night: flow_for(works, census, year, :night),
-  }
-
+  flows = Day(works, census, year)
   outage = outage_in(year, works, flows)
   proof if outage is some(down) {
     storm_keeps_the_rules(down.flows.day, flows.day.grid, down.route, works, census, year, :day)
@@ -228,7 +150,7 @@ proof fn storm_keeps_the_rules(
   period: Period,
 ) {
   require lists_the_towns(census) and is_grid_of(ordinary, works, census, year, period)
-  require storm.lacks_only(flow.grid, ordinary, fallen)
+  require lacks_only(flow.grid, ordinary, fallen)
   claim is_within_ratings(flow, works)
   claim every place: Place { place.is_town() or flow.delivered[Int(place)] == 0 }
 }
@@ -365,33 +287,6 @@ pub fn Report.next_census(self) -> Census {
   Map.of(@accounts, account => (account.town, account.people + account.newcomers()))
 }
 
-fn flow_for(works: Works, census: Census, year: Year, period: Period) -> Flow {
-  claim is_grid_of(result.grid, works, census, year, period)
-  claim is_within_ratings(result, works)
-
-  dispatch(grid_for(works, census, year, period))
-}
-
-fn grid_for(works: Works, census: Census, year: Year, period: Period) -> Grid {
-  claim is_grid_of(result, works, census, year, period)
-
-  junctions = Place.all.map(place => {
-    demand = calendar.demand(place, census.get(place) else 0, year, period)
-    plant = place.plant else return Junction { demand }
-    capacity = works.units(place) * calendar.output(plant, year, period)
-    Junction { capacity, cost: calendar.fuel_price(plant, year), demand }
-  })
-
-  lines = Route.all.map(route => {
-    wire = works.wire(route)
-    limit = (wire?.megawatts else 0) * megawatt
-    ohms = wire.map(kind => route.ohms(kind)) else F64.infinity()
-    Line { from: Int(route.from), to: Int(route.to), limit, ohms }
-  })
-
-  Grid { junctions, lines }
-}
-
 fn outage_in(year: Year, works: Works, flows: Day) -> Outage? {
   claim is_storm_of(result, flows, works, year)
 
@@ -402,11 +297,7 @@ fn outage_in(year: Year, works: Works, flows: Day) -> Outage? {
     route,
     days: catalog.days_down(wire),
     repair: storm.repair_price(route, wire),
-    flows: Day {
-      day: storm.flow_without(flows.day, route),
-      evening: storm.flow_without(flows.evening, route),
-      night: storm.flow_without(flows.night, route),
-    },
+    flows: flows.without(route),
   }
 }
 
@@ -459,8 +350,4 @@ fn fuel_bill(flows: Day, outage: Outage?, place: Place) -> Int {
 fn over_the_year(flows: Day, outage: Outage?, watts: fn(Flow) -> Int) -> Int {
   down = outage else return 365 * flows.watt_hours(watts)
   (365 - down.days) * flows.watt_hours(watts) + down.days * down.flows.watt_hours(watts)
-}
-
-fn Day.watt_hours(self, watts: fn(Flow) -> Int) -> Int {
-  Period.all.sum(period => period.hours * watts(@during(period)))
 }

@@ -1,36 +1,12 @@
 // Which line a storm fells, and what it costs to repair.
-import ../power/dispatch { dispatch }
 import ../power/flow { Flow }
-import ../power/grid { Grid }
 import ./catalog { Wire }
+import ./day { flow_without }
 import ./valley { Route }
 import ./works { Works }
 
 // Lines whose loss is within this many watts of the worst are tied.
 const tie = 10_000
-
-// `after` is `before` with no line on this route.
-pub spec fn lacks_only(after: Grid, before: Grid, route: Route) -> Bool {
-  identical(after.junctions, before.junctions)
-    and after.lines.size == before.lines.size
-    and (every i, line in after.lines {
-      was = before.lines[i]
-      if i == Int(route) {
-        line.limit == 0 and line.from == was.from and line.to == was.to
-      } else {
-        identical(line, was)
-      }
-    })
-}
-
-// How the same moment would go if a route had no line.
-pub fn flow_without(flow: Flow, route: Route) -> Flow {
-  claim lacks_only(result.grid, flow.grid, route)
-
-  var lines = copy flow.grid.lines
-  lines[Int(route)].limit = 0
-  dispatch(Grid { junctions: flow.grid.junctions, lines })
-}
 
 // How many fewer watts would reach towns without a line. It's negative if more would.
 pub fn loss_without(flow: Flow, route: Route) -> Int {

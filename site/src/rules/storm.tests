@@ -1,3 +1,4 @@
+import ./census { first_census }
 import ./readings
 import ./replay { Replay }
 import ./report { Outage, Report }
@@ -11,7 +12,7 @@ import ./calendar
 
 // The line that would fall in year 1, when each person wants just 1 kW.
 fn felled(orders: [Order], people: [(Place, Size)] = []) -> Route? {
-  var census = report.first_census()
+  var census = first_census()
   for (town, count) in people { census[town] = count }
 
   works = Works().after(orders)
