@@ -4,6 +4,7 @@ import ./calendar { Period, Year, last_year }
 import ./census { Census, first_census, lists_the_towns }
 import ./day
 import ./report { Report }
+import ./storm
 import ./valley
 import ./works { Order, Works }
 
@@ -94,7 +95,7 @@ pub fn Company.run_year(edit self) -> Report {
     day.is_within_ratings(result.flows.during(period), old @works)
   }
 
-  claim report.is_storm_of(result.outage, result.flows, old @works, result.year)
+  claim storm.is_storm_of(result.outage, result.flows, old @works, result.year)
   claim result.upkeep == (old @works).upkeep()
   claim identical(@works, old @works) and @spent == old @spent
 

@@ -3,44 +3,11 @@ import ../power/flow { Flow }
 import ../power/grid { Grid }
 import ./billing { Bill, watt_hours_per_unit }
 import ./calendar { Period, Year }
-import ./catalog
 import ./census { Census, lists_the_towns }
 import ./day { Day, is_grid_of, is_within_ratings, lacks_only }
-import ./storm
+import ./storm { Outage, is_storm_of, outage_in }
 import ./valley { Place, Route }
 import ./works { Works }
-
-// A line that a storm has felled, and how each day goes until it's back.
-pub type Outage {
-  pub readonly route: Route,
-  pub readonly days: Size,
-  pub readonly repair: Size,
-  pub readonly flows: Day,
-}
-  claim @days == 30 or @days == 60
-  // A fallen line carries nothing.
-  claim every period: Period { @flows.during(period).carried[Int(@route)] == 0 }
-
-// The outage is what this year's storm does to these works, whose ordinary days are `flows`.
-pub spec fn is_storm_of(outage: Outage?, flows: Day, works: Works, year: Year) -> Bool {
-  is_storm_year = year is 9 | 13 | 20 | 29
-  down = outage
-    else return not is_storm_year or (every route: Route { not storm.is_exposed(works, route) })
-
-  is_storm_year
-    and storm.is_worst(works, flows.evening, down.route)
-    and is_outage_of(down, flows, works)
-}
-
-// On the storm's days, the grid is the ordinary one without the fallen line.
-pub spec fn is_outage_of(down: Outage, flows: Day, works: Works) -> Bool {
-  wire = works.wire(down.route) else return false
-  down.days == (if wire == :timber { 60 } else { 30 })
-    and 10 * down.repair == wire.price_per_km * down.route.km
-    and (every period: Period {
-      lacks_only(down.flows.during(period).grid, flows.during(period).grid, down.route)
-    })
-}
 
 // `lit` counts the people who have light, which goes by the share of the ordinary evening's demand
 // that's met. `lit_in_storm` goes by the storm's evening, and is the same if no line falls.
@@ -285,20 +252,6 @@ pub fn Report.next_census(self) -> Census {
   }
 
   Map.of(@accounts, account => (account.town, account.people + account.newcomers()))
-}
-
-fn outage_in(year: Year, works: Works, flows: Day) -> Outage? {
-  claim is_storm_of(result, flows, works, year)
-
-  if not calendar.has_storm(year) { return none }
-  route = try storm.line_to_fall(works, flows.evening)
-  wire = works.wire(route) else panic("only a line can fall")
-  Outage {
-    route,
-    days: catalog.days_down(wire),
-    repair: storm.repair_price(route, wire),
-    flows: flows.without(route),
-  }
 }
 
 fn account_for(flows: Day, outage: Outage?, town: Place, people: Size) -> Account {

@@ -1,14 +1,13 @@
 import ./census { first_census }
 import ./readings
 import ./replay { Replay }
-import ./report { Outage, Report }
+import ./report { Report }
 import ./samples {
   account_of, in_first_storm, kilowatts, kilowatts_to, loop_by_high_fold, pylons, steel, timber,
   years,
 }
 import ./valley { Place }
 import ./works { Order }
-import ./calendar
 
 // The line that would fall in year 1, when each person wants just 1 kW.
 fn felled(orders: [Order], people: [(Place, Size)] = []) -> Route? {
@@ -16,7 +15,7 @@ fn felled(orders: [Order], people: [(Place, Size)] = []) -> Route? {
   for (town, count) in people { census[town] = count }
 
   works = Works().after(orders)
-  line_to_fall(works, Report(works, census, 1).flows.evening)
+  line_to_fall(works, Day(works, census, 1).evening)
 }
 
 test "great pylons never fall, however much depends on them" {
@@ -68,7 +67,7 @@ test "the only line falls, and Alderby is dark for 60 days and doesn't grow" {
   (year, next) = first_storm([])
   (down, alderby) = (outage_of(year), account_of(year, :alderby))
   expect (down.route, down.days) == (:heron_alderby, 60)
-  expect calendar.Period.all.all(period => down.flows.during(period).delivered.sum() == 0)
+  expect Period.all.all(period => down.flows.during(period).delivered.sum() == 0)
   expect (alderby.bill.units, alderby.units_lost) == (20_739, 4_079)
   expect (year.sales(), year.fuel, year.upkeep) == (1_451_730, 82_959, 648_000)
   expect (year.repair(), year.compensation(), year.profit()) == (120_000, 815_800, -215_029)
@@ -79,9 +78,7 @@ test "the only line falls, and Alderby is dark for 60 days and doesn't grow" {
 test "a diesel set that's idle on ordinary days carries part of a town through the storm" {
   (year, next) = first_storm([:plant(:alderby, 1)])
   alderby = account_of(year, :alderby)
-  expect calendar.Period.all.all(
-    period => readings.generated(year.flows.during(period), :alderby) == 0
-  )
+  expect Period.all.all(period => readings.generated(year.flows.during(period), :alderby) == 0)
   expect readings.generated(outage_of(year).flows.evening, :alderby) == 2_000_000
   expect (alderby.bill.units, alderby.compensation()) == (23_538, 256_200)
   expect (gained((year, next), :alderby), year.profit()) == (86, 264_644)
