@@ -12,7 +12,7 @@ pub data Note { tone: Tone, key text: Text }
 
 pub fn about_plan(before: Outlook, after: Outlook) -> List<Note> {
   fillings(before, after)
-    + unconnected(after.now().flows.day)
+    + unconnected(after.now().flows.ordinary.day)
     + cutbacks(before, after)
     + dimming(before, after)
     + reliefs(before, after)
@@ -42,7 +42,7 @@ fn fillings(before: Outlook, after: Outlook) -> List<Note> {
 }
 
 fn cutbacks(before: Outlook, after: Outlook) -> List<Note> {
-  (was, planned) = (before.now().flows.evening, after.now().flows.evening)
+  (was, planned) = (before.now().flows.ordinary.evening, after.now().flows.ordinary.evening)
   Place.all.filter_map(place => {
     lost = min(
       readings.generated(was, place) - readings.generated(planned, place),
@@ -88,7 +88,7 @@ fn storm_change(before: Outlook, after: Outlook) -> List<Note> {
   planned = after.in_year(was.year)
 
   var changes = List<Text>()
-  match (was.outage?.route, planned.outage?.route) {
+  match (was.flows.outage?.route, planned.flows.outage?.route) {
     (some(one), some(other)) if one != other =>
       changes.push("changes the line that falls from {one.title()} to {other.title()}")
     (some(one), none) => changes.push("leaves no line to fall, where {one.title()} would have")
@@ -127,17 +127,19 @@ spec fn is_all_well(ahead: Outlook, flow: Flow) -> Bool {
 // notes means that all's well.
 pub fn about_network(ahead: Outlook, year: Year, period: Period, in_storm: Bool) -> List<Note> {
   claim if result.is_empty() {
-    every time: Period { is_all_well(ahead, ahead.in_year(year).flows.during(time)) }
+    every time: Period {
+      is_all_well(ahead, ahead.in_year(year).flows.ordinary.during(time))
+    }
   }
 
   claim if calendar.has_storm(year) { not result.is_empty() }
 
   shown = ahead.in_year(year)
-  flow = shown.flow(period, in_storm)
-  fallen = if in_storm { shown.outage?.route } else { none }
+  flow = shown.flows.during(period, in_storm)
+  fallen = if in_storm { shown.flows.outage?.route } else { none }
   can_buy = not ahead.is_overdrawn(year)
   notes = (if can_buy { first_step(ahead) } else { overdraft(year) })
-    + unconnected(shown.flows.during(period))
+    + unconnected(shown.flows.ordinary.during(period))
     + shortage(ahead, flow, fallen, can_buy)
     + stranding(flow, can_buy)
     + almanac(ahead, year)
@@ -146,10 +148,13 @@ pub fn about_network(ahead: Outlook, year: Year, period: Period, in_storm: Bool)
 }
 
 fn troubled_times(ahead: Outlook, shown: Report) -> List<Note> {
-  claim result.is_empty() == every time: Period { is_all_well(ahead, shown.flows.during(time)) }
+  claim result.is_empty()
+    == every time: Period { is_all_well(ahead, shown.flows.ordinary.during(time)) }
 
-  short = Period.all.filter(time => not short_towns(ahead, shown.flows.during(time)).is_empty())
-  stranded = Period.all.filter(time => not stranded_sites(shown.flows.during(time)).is_empty())
+  short =
+    Period.all.filter(time => not short_towns(ahead, shown.flows.ordinary.during(time)).is_empty())
+  stranded =
+    Period.all.filter(time => not stranded_sites(shown.flows.ordinary.during(time)).is_empty())
   times_note("You’re short of power", short) + times_note("Power is stranded", stranded)
 }
 
@@ -263,12 +268,12 @@ fn almanac(ahead: Outlook, this_year: Year) -> List<Note> {
 }
 
 fn storm_damage(stormy: Report) -> Text {
-  down = stormy.outage else return "As things stand, you have none."
+  down = stormy.flows.outage else return "As things stand, you have none."
 
   // A town can lose power at one time of day, and gain enough at another to be owed nothing.
   losers = stormy.accounts.filter(
     account => account.units_lost > 0 or Period.all.any(period => {
-      (usual, got) = (stormy.flows.during(period), down.flows.during(period))
+      (usual, got) = (stormy.flows.ordinary.during(period), down.flows.during(period))
       readings.delivered(usual, account.town) - readings.delivered(got, account.town)
         >= readings.negligible
     })

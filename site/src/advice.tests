@@ -49,7 +49,7 @@ test "a short town is told to add a generator just when stronger lines wouldn't 
   var rng = random.new(seed)
   ahead = Outlook(drawn_company(edit rng))
   for period in Period.all {
-    expect_true_causes(ahead, ahead.reports[rng.below(30)].flows.during(period))
+    expect_true_causes(ahead, ahead.reports[rng.below(30)].flows.ordinary.during(period))
   }
 }
 
@@ -60,7 +60,7 @@ test "in a storm, a shortage is blamed on the fallen line only if that would bri
   ahead = Outlook(drawn_company(edit rng))
   stormy = ahead.in_year([9, 13, 20, 29][rng.below(4)])
   for period in Period.all {
-    expect_true_causes(ahead, stormy.flow(period, true), fallen: stormy.outage?.route)
+    expect_true_causes(ahead, stormy.flows.during(period, true), fallen: stormy.flows.outage?.route)
   }
 }
 
@@ -68,7 +68,7 @@ test "power beyond the fallen line isn't called spare if the towns there want it
   // Kingsmead and Alderby want 9.4 MW and Millbeck 3, so the dam's 12 MW are all spoken for.
   lines = [Route.alderby_kingsmead, :alderby_millbeck, :fold_alderby].map(timber)
   ahead = Outlook(Company().supposing(lines))
-  flow = flow_without(ahead.now().flows.evening, :fold_alderby)
+  flow = flow_without(ahead.now().flows.ordinary.evening, :fold_alderby)
   expect readings.has_spare_power(flow, :alderby)
   expect cause_for(flow, some(:fold_alderby), :high_fold) == :no_power
 }
@@ -77,7 +77,7 @@ test "even a few watts' shortage behind a full line is blamed on that line" {
   // At 1,020 W each, these people want 880 W more than the line can bring from a 12 MW dam.
   var census = first_census()
   census[:alderby] = 7_844
-  expect_true_causes(Outlook(Company()), Report(Works(), census, 2).flows.evening)
+  expect_true_causes(Outlook(Company()), Report(Works(), census, 2).flows.ordinary.evening)
 }
 
 test "the notes for a year ahead are the ones that the player gets when it comes" (seed: u64) {
@@ -121,11 +121,14 @@ test "with nothing else to say, the engineer names just the times that have trou
   for shown in ahead.reports {
     short = Period.all.filter(
       time => valley.towns.any(
-        town => ahead.works.reaches(town) and readings.is_short(shown.flows.during(time), town)
+        town => ahead.works.reaches(town)
+          and readings.is_short(shown.flows.ordinary.during(time), town)
       )
     )
     stranded = Period.all.filter(
-      time => Place.all.any(place => readings.stranded(shown.flows.during(time), place) > 0)
+      time => Place.all.any(
+        place => readings.stranded(shown.flows.ordinary.during(time), place) > 0
+      )
     )
 
     notes = about_network(ahead, shown.year, Period.all[rng.below(3)], false)

@@ -63,9 +63,9 @@ pub live shown = @preview else @outlook
 pub live works = @shown.works
 pub live report = @shown.in_year(@year)
 pub live in_storm = @wants_storm and calendar.has_storm(@year)
-pub live fallen: Route? = if @in_storm { @report.outage?.route } else { none }
-pub live flow = @report.flow(@period, @in_storm)
-pub live flow_without_plan = @outlook.in_year(@year).flow(@period, @in_storm)
+pub live fallen: Route? = if @in_storm { @report.flows.outage?.route } else { none }
+pub live flow = @report.flows.during(@period, @in_storm)
+pub live flow_without_plan = @outlook.in_year(@year).flows.during(@period, @in_storm)
 
 // The time of day that's shown, for use in a sentence.
 pub live moment = if @in_storm { "the storm’s {@period.name}" } else { "the {@period.name}" }

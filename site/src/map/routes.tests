@@ -34,7 +34,7 @@ test "a wire that's a hair under its limit is red just when the rules call it fu
   // In year 6, these people want 1,100 W each.
   var census = first_census()
   census[:alderby] = 7_272
-  flow = Report(Works(), census, 6).flows.evening
+  flow = Report(Works(), census, 6).flows.ordinary.evening
   expect readings.carried(flow, :heron_alderby) == 7_999_200
   expect is_red(flow, :heron_alderby) == readings.is_full(flow, :heron_alderby)
 }

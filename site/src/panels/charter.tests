@@ -17,7 +17,7 @@ test "all three goals can be met" {
 
   fallen = [9, 13, 20, 29].map(year => {
     var company = Replay(winning_game(year)).company
-    company.run_year().outage?.route
+    company.run_year().flows.outage?.route
   })
 
   expect fallen

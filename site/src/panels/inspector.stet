@@ -39,7 +39,7 @@ view RouteDetails(route: Route) {
 
 // A storm chooses its line by the ordinary evening, so this does too, whichever day is shown.
 view Loss(route: Route) {
-  live watts = storm.loss_without(game.report.flows.evening, route)
+  live watts = storm.loss_without(game.report.flows.ordinary.evening, route)
   live amount = if @watts.abs() < readings.negligible {
     "just as much"
   } else {

@@ -7,6 +7,7 @@ import ./report { Report }
 import ./storm
 import ./valley
 import ./works { Order, Works }
+import ./year_flows
 
 pub const starting_cash = 8_000_000
 
@@ -88,14 +89,20 @@ pub fn Company.run_year(edit self) -> Report {
   // The year is run on this company's own lines and generators, for its own people.
   claim result.year == min(old @records.size + 1, 30)
   claim every period: Period {
-    day.is_grid_of(result.flows.during(period).grid, old @works, old @census, result.year, period)
+    day.is_grid_of(
+      result.flows.ordinary.during(period).grid,
+      old @works,
+      old @census,
+      result.year,
+      period,
+    )
   }
 
   claim every period: Period {
-    day.is_within_ratings(result.flows.during(period), old @works)
+    day.is_within_ratings(result.flows.ordinary.during(period), old @works)
   }
 
-  claim storm.is_storm_of(result.outage, result.flows, old @works, result.year)
+  claim storm.is_storm_of(result.flows.outage, result.flows.ordinary, old @works, result.year)
   claim result.upkeep == (old @works).upkeep()
   claim identical(@works, old @works) and @spent == old @spent
 
@@ -111,8 +118,8 @@ pub fn Company.run_year(edit self) -> Report {
 
   // A town that's dark on either evening never grows, and no town shrinks.
   claim every town in valley.towns {
-    if result.flows.evening.delivered[Int(town)] == 0
-        or report.storm_evening(result.flows, result.outage).delivered[Int(town)] == 0 {
+    if result.flows.ordinary.evening.delivered[Int(town)] == 0
+        or year_flows.storm_evening(result.flows).delivered[Int(town)] == 0 {
       @census[town] == (old @census)[town]
     } else {
       @census[town] >= (old @census)[town]

@@ -56,7 +56,7 @@ test "an old wire brings as much as a new one, and a storm's repair goes by the 
   var company = Replay(years(8)).company
   expect company.build([dam_line(:steel)]) and company.cash == 8_375_204
   outcome = company.run_year()
-  expect outcome.outage?.route == some(:heron_alderby)
+  expect outcome.flows.outage?.route == some(:heron_alderby)
   expect outcome.repair() == 456_000 and outcome.profit() == -142_789
 }
 

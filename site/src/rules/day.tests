@@ -5,9 +5,9 @@ import ./census { first_census }
 import ./company { Move }
 import ./readings
 import ./replay { Replay }
-import ./report { Report }
 import ./samples { kilowatts, kilowatts_to, timber, winning_game, years }
 import ./works { Order }
+import ./year_flows { YearFlows }
 
 fn first_day(orders: [Order]) -> Day { Day(Works().after(orders), first_census(), 1) }
 
@@ -43,7 +43,7 @@ test "the other towns get equal fractions of whatever a town's diesel has to spa
 
 fn evening_after(moves: [Move]) -> Flow {
   var company = Replay(moves).company
-  company.run_year().flows.evening
+  company.run_year().flows.ordinary.evening
 }
 
 test "a town that power passes through gets its quarter, though less is delivered in all" {
@@ -176,7 +176,7 @@ test "a storm's days go as if the route had no line, and every town gets what it
   works = drawn_works(edit rng)
   year: Year = [9, 13, 20, 29][rng.below(4)]
   census = drawn_census(edit rng, year)
-  down = Report(works, census, year).outage else return
+  down = YearFlows(works, census, year).outage else return
   for period in Period.all {
     flow = down.flows.during(period)
     unstrung = flow_for(works.after([:line(down.route, none)]), census, year, period)

@@ -87,8 +87,9 @@ pub fn Outlook.is_overdrawn(self, year: Year) -> Bool {
 // Whether a line has been full, at some time of an ordinary day, by the end of a year.
 spec fn is_full_by(outlook: Outlook, route: Route, year: Int) -> Bool {
   any report in outlook.reports {
-    report.year <= year
-      and any period: Period { readings.is_full(report.flows.during(period), route) }
+    report.year <= year and any period: Period {
+      readings.is_full(report.flows.ordinary.during(period), route)
+    }
   }
 }
 
@@ -105,8 +106,8 @@ pub fn Outlook.year_full(self, route: Route, from: Year = 1, counts_storms: Bool
   claim if from == 1 and not counts_storms { is_first_full(self, route, result) }
 
   @first_year(from, report => Period.all.any(period => {
-    readings.is_full(report.flows.during(period), route)
-      or (counts_storms and readings.is_full(report.flow(period, true), route))
+    readings.is_full(report.flows.ordinary.during(period), route)
+      or (counts_storms and readings.is_full(report.flows.during(period, true), route))
   }))
 }
 

@@ -12,15 +12,15 @@ test "a preview is just what happens after buying" {
 }
 
 test "the dam's spare power is stranded only once something needs it" {
-  expect readings.stranded(Outlook(Company()).now().flows.evening, :heron_dam) == 0
+  expect readings.stranded(Outlook(Company()).now().flows.ordinary.evening, :heron_dam) == 0
 
   // Saltmouth's diesel is dearer, but no wire leads there.
   apart = Outlook(Company().supposing([:plant(:saltmouth, 1)]))
-  expect readings.stranded(apart.now().flows.evening, :heron_dam) == 0
+  expect readings.stranded(apart.now().flows.ordinary.evening, :heron_dam) == 0
 
   // The two towns want 9.4 MW, and the dam has 12 MW behind an 8 MW line.
   joined = Outlook(Company().supposing([timber(:alderby_kingsmead)]))
-  expect readings.stranded(joined.now().flows.evening, :heron_dam) == 1_400_000
+  expect readings.stranded(joined.now().flows.ordinary.evening, :heron_dam) == 1_400_000
 }
 
 test "a new town's load is reported against the old line that it fills" {

@@ -9,7 +9,7 @@ test "the first year's books, worked out by hand" {
   expect report.accounts.map(account => account.bill.units) == [0, 14_497, 0, 0, 0, 0, 0, 0]
   expect (report.sales(), report.fuel, report.upkeep) == (1_014_790, 57_991, 648_000)
   expect report.profit() == 308_799
-  expect (report.lit(), report.people()) == (2_400, 32_600)
+  expect (report.lit(), report.accounts.sum(account => account.people)) == (2_400, 32_600)
 }
 
 test "a town that's short pays for what it got, and not for what it wanted" {

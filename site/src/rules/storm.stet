@@ -20,18 +20,18 @@ pub type Outage {
   // A fallen line carries nothing.
   claim every period: Period { @flows.during(period).carried[Int(@route)] == 0 }
 
-// `flows` are for the year's ordinary days on these works.
-pub fn outage_in(year: Year, works: Works, flows: Day) -> Outage? {
-  claim is_storm_of(result, flows, works, year)
+// `ordinary` is the year's ordinary day on these works.
+pub fn outage_in(year: Year, works: Works, ordinary: Day) -> Outage? {
+  claim is_storm_of(result, ordinary, works, year)
 
   if not calendar.has_storm(year) { return none }
-  route = try line_to_fall(works, flows.evening)
+  route = try line_to_fall(works, ordinary.evening)
   wire = works.wire(route) else panic("only a line can fall")
   Outage {
     route,
     days: catalog.days_down(wire),
     repair: repair_price(route, wire),
-    flows: flows.without(route),
+    flows: ordinary.without(route),
   }
 }
 
@@ -98,22 +98,24 @@ fn worst_of(risks: [Risk]) -> Risk? {
 
 // The rest is for claims, and is kept apart from the code that it checks.
 
-// The outage is what this year's storm does to these works, whose ordinary days are `flows`.
-pub spec fn is_storm_of(outage: Outage?, flows: Day, works: Works, year: Year) -> Bool {
+// The outage is what this year's storm does to these works, whose ordinary day is `ordinary`.
+pub spec fn is_storm_of(outage: Outage?, ordinary: Day, works: Works, year: Year) -> Bool {
   is_storm_year = year is 9 | 13 | 20 | 29
   down =
     outage else return not is_storm_year or (every route: Route { not is_exposed(works, route) })
 
-  is_storm_year and is_worst(works, flows.evening, down.route) and is_outage_of(down, flows, works)
+  is_storm_year
+    and is_worst(works, ordinary.evening, down.route)
+    and is_outage_of(down, ordinary, works)
 }
 
 // On the storm's days, the grid is the ordinary one without the fallen line.
-spec fn is_outage_of(down: Outage, flows: Day, works: Works) -> Bool {
+spec fn is_outage_of(down: Outage, ordinary: Day, works: Works) -> Bool {
   wire = works.wire(down.route) else return false
   down.days == (if wire == :timber { 60 } else { 30 })
     and 10 * down.repair == wire.price_per_km * down.route.km
     and (every period: Period {
-      lacks_only(down.flows.during(period).grid, flows.during(period).grid, down.route)
+      lacks_only(down.flows.during(period).grid, ordinary.during(period).grid, down.route)
     })
 }
 

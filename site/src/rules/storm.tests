@@ -56,7 +56,7 @@ fn first_storm(orders: List<Order>) -> (Report, Report) {
   (company.run_year(), company.run_year())
 }
 
-fn outage_of(year: Report) -> Outage { year.outage else panic("nothing fell") }
+fn outage_of(year: Report) -> Outage { year.flows.outage else panic("nothing fell") }
 
 fn gained(reports: (Report, Report), town: Place) -> Int {
   account_of(reports.1, town).people - account_of(reports.0, town).people
@@ -72,13 +72,15 @@ test "the only line falls, and Alderby is dark for 60 days and doesn't grow" {
   expect (year.sales(), year.fuel, year.upkeep) == (1_451_730, 82_959, 648_000)
   expect (year.repair(), year.compensation(), year.profit()) == (120_000, 815_800, -215_029)
   expect (year.lit(), next.lit(), account_of(next, :alderby).people) == (3_542, 3_542, 3_542)
-  expect next.outage is none
+  expect next.flows.outage is none
 }
 
 test "a diesel set that's idle on ordinary days carries part of a town through the storm" {
   (year, next) = first_storm([:plant(:alderby, 1)])
   alderby = account_of(year, :alderby)
-  expect Period.all.all(period => readings.generated(year.flows.during(period), :alderby) == 0)
+  expect Period.all.all(
+    period => readings.generated(year.flows.ordinary.during(period), :alderby) == 0
+  )
   expect readings.generated(outage_of(year).flows.evening, :alderby) == 2_000_000
   expect (alderby.bill.units, alderby.compensation()) == (23_538, 256_200)
   expect (gained((year, next), :alderby), year.profit()) == (86, 264_644)
@@ -90,7 +92,7 @@ test "steel is back in 30 days, and great pylons cost nothing" {
     == (30, 456_000, 407_800)
 
   (on_pylons, next) = first_storm([pylons(:heron_alderby)])
-  expect on_pylons.outage is none and (on_pylons.repair(), on_pylons.compensation()) == (0, 0)
+  expect on_pylons.flows.outage is none and (on_pylons.repair(), on_pylons.compensation()) == (0, 0)
   expect gained((on_pylons, next), :alderby) == 177
 }
 
@@ -105,7 +107,7 @@ test "a loop loses its longest line, and no power" {
 
 test "the worst line to lose isn't the busiest, and a town that gains offsets no other's loss" {
   (year, next) = first_storm(loop_by_high_fold + [timber(:alderby_kingsmead)])
-  (down, evening) = (outage_of(year), year.flows.evening)
+  (down, evening) = (outage_of(year), year.flows.ordinary.evening)
   expect down.route == :alderby_kingsmead
   expect readings.carried(evening, :heron_alderby) > readings.carried(evening, down.route)
   expect account_of(year, :kingsmead).compensation() == 1_490_800
@@ -120,7 +122,7 @@ test "the longer of the dam's two lines falls, and the towns share what the othe
     first_storm([timber(:heron_thornby), timber(:thornby_kingsmead), timber(:alderby_kingsmead)])
   down = outage_of(year)
   expect [Route.heron_alderby, :heron_thornby].map(
-    route => kilowatts(loss_without(year.flows.evening, route))
+    route => kilowatts(loss_without(year.flows.ordinary.evening, route))
   ) == [4_000, 4_000]
   expect down.route == :heron_thornby and readings.is_full(down.flows.evening, :heron_alderby)
 
