@@ -3,8 +3,8 @@ import icons { Icon }
 import ../format
 import ../game { Subject }
 import ../power/flow { Flow }
+import ../rules/account { Account }
 import ../rules/readings
-import ../rules/report { Account }
 import ../rules/storm
 import ../rules/valley { Place, Route }
 import ./shop { UnitChoices, WireChoices }

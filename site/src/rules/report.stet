@@ -1,32 +1,13 @@
-// One year of running the company's works: the flows, the bills and the profit.
+// One year's books: the towns' accounts, the costs and the profit.
 import ../power/flow { Flow }
-import ./billing { Bill, watt_hours_per_unit }
+import ./account { Account, is_lit_by, units_missed, units_received }
+import ./billing { watt_hours_per_unit }
 import ./calendar { Year }
 import ./census { Census, lists_the_towns }
 import ./day { Day }
 import ./valley { Place }
 import ./works { Works }
-import ./year_flows { YearFlows, received_daily, storm_evening, watt_hours_received }
-
-// `lit` counts the people who have light, which goes by the share of the ordinary evening's demand
-// that's met. `lit_in_storm` goes by the storm's evening, and is the same if no line falls.
-pub data Account {
-  town: Place,
-  people: Size,
-  lit: Size,
-  lit_in_storm: Size,
-  units_wanted: Int,
-  bill: Bill,
-  units_lost: Size,
-}
-
-pub spec fn is_lit_by(account: Account, lit: Int, evening: Flow) -> Bool {
-  (got, wanted) =
-    (evening.delivered[Int(account.town)], evening.grid.junctions[Int(account.town)].demand)
-  lit <= account.people
-    and lit == if got == 0 { 0 } else { account.people * got / wanted }
-    and if account.people > 0 and wanted > 0 { (lit == account.people) == (got == wanted) }
-}
+import ./year_flows { YearFlows, received_daily, storm_evening }
 
 pub type Report {
   pub readonly year: Year,
@@ -59,37 +40,22 @@ pub fn Report.new(works: Works, census: Census, year: Year) -> Report {
   claim every account in result.accounts { census.get(account.town) == account.people }
 
   flows = YearFlows(works, census, year)
-  accounts = valley.towns.map(town => account_for(flows, town, census[town]))
+  accounts = valley.towns.map(town => Account(flows, town, census[town]))
   fuel = fuel_for(flows)
   Report { year, flows, accounts, fuel, upkeep: works.upkeep() }
 }
 
-pub spec fn units_received(flows: YearFlows, town: Place) -> Int {
-  watt_hours_received(flows, town) / 1_000_000
+fn fuel_for(flows: YearFlows) -> Int {
+  claim result == Place.all.sum(place => fuel_burned(flows, place))
+
+  Place.all.sum(place => fuel_bill(flows, place))
 }
 
-// The whole units by which a town's year falls short of one with no storm.
-pub spec fn units_missed(flows: YearFlows, town: Place) -> Int {
-  max(0, 365 * received_daily(flows.ordinary, town) - watt_hours_received(flows, town)) / 1_000_000
-}
+fn fuel_bill(flows: YearFlows, place: Place) -> Int {
+  claim result == fuel_burned(flows, place)
 
-// In whole dollars.
-pub spec fn fuel_burned(flows: YearFlows, place: Place) -> Int {
-  down = flows.outage else return 365 * burned_daily(flows.ordinary, place) / 1_000_000
-  (
-    (365 - down.days) * burned_daily(flows.ordinary, place)
-      + down.days * burned_daily(down.flows, place)
-  ) / 1_000_000
-}
-
-pub spec fn burned_daily(flows: Day, place: Place) -> Int {
-  10 * burning(flows.day, place)
-    + 5 * burning(flows.evening, place)
-    + 9 * burning(flows.night, place)
-}
-
-pub spec fn burning(flow: Flow, place: Place) -> Int {
-  flow.generated[Int(place)] * flow.grid.junctions[Int(place)].cost
+  at = Int(place)
+  flows.watt_hours(flow => flow.generated[at] * flow.grid.junctions[at].cost) / watt_hours_per_unit
 }
 
 pub fn Report.sales(self) -> Int {
@@ -106,24 +72,7 @@ pub fn Report.compensation(self) -> Int {
   @accounts.sum(account => account.compensation())
 }
 
-// No unit is both billed and compensated, and none is paid for that the town wouldn't have had.
-pub proof fn compensation_is_for_real_losses(report: Report) {
-  claim every account in report.accounts {
-    account.units_lost == 0
-      or (report.flows.outage is not none
-        and account.bill.units + account.units_lost
-          <= 365 * received_daily(report.flows.ordinary, account.town) / 1_000_000)
-  }
-}
-
 pub fn Report.storm_cost(self) -> Int { @repair() + @compensation() }
-
-// What towns would be billed for if every day were an ordinary one.
-pub fn Report.units_without_storm(self) -> Int {
-  valley.towns.sum(
-    town => @flows.watt_hours_without_storm(flow => flow.delivered[Int(town)]) / watt_hours_per_unit
-  )
-}
 
 pub fn Report.profit(self) -> Int {
   claim result
@@ -136,6 +85,13 @@ pub fn Report.profit(self) -> Int {
   @sales() - @fuel - @upkeep - @repair() - @compensation()
 }
 
+// What towns would be billed for if every day were an ordinary one.
+pub fn Report.units_without_storm(self) -> Int {
+  valley.towns.sum(
+    town => @flows.watt_hours_without_storm(flow => flow.delivered[Int(town)]) / watt_hours_per_unit
+  )
+}
+
 pub fn Report.lit(self) -> Int { @accounts.sum(account => account.lit) }
 
 pub fn Report.account(self, place: Place) -> Account? {
@@ -146,18 +102,6 @@ pub fn Report.account(self, place: Place) -> Account? {
   }
 
   @accounts.first_where(account => account.town == place)
-}
-
-pub fn Account.is_fully_lit(self) -> Bool { @lit == @people }
-
-pub fn Account.compensation(self) -> Size { @units_lost * billing.compensation_per_unit }
-
-// Newcomers only move in beside people who have light, and keep it through any storm.
-pub fn Account.newcomers(self) -> Size {
-  spec fewer = min(@lit, @lit_in_storm)
-  claim if @town.is_town() { fewer * 4 / 100 <= result <= fewer * 6 / 100 }
-
-  min(@lit, @lit_in_storm) * @town.growth / 100
 }
 
 pub fn Report.next_census(self) -> Census {
@@ -182,41 +126,33 @@ pub fn Report.next_census(self) -> Census {
   Map.of(@accounts, account => (account.town, account.people + account.newcomers()))
 }
 
-fn account_for(flows: YearFlows, town: Place, people: Size) -> Account {
-  claim result.town == town and result.bill.units == units_received(flows, town)
-  claim result.units_lost == units_missed(flows, town)
-  claim result.people == people and is_lit_by(result, result.lit, flows.ordinary.evening)
-  claim is_lit_by(result, result.lit_in_storm, storm_evening(flows))
+// The rest is for claims, and is kept apart from the code that it checks.
 
-  at = Int(town)
-  wanted = flows.watt_hours(flow => flow.grid.junctions[at].demand)
-  received = flows.watt_hours(flow => flow.delivered[at])
-  without_storm = flows.watt_hours_without_storm(flow => flow.delivered[at])
-  Account {
-    town,
-    people,
-    lit: people_lit(flows.ordinary.evening, town, people),
-    lit_in_storm: people_lit(flows.during(:evening, true), town, people),
-    units_wanted: wanted / watt_hours_per_unit,
-    bill: Bill.for_energy(received),
-    units_lost: max(0, without_storm - received) / watt_hours_per_unit,
+// No unit is both billed and compensated, and none is paid for that the town wouldn't have had.
+pub proof fn compensation_is_for_real_losses(report: Report) {
+  claim every account in report.accounts {
+    account.units_lost == 0
+      or (report.flows.outage is not none
+        and account.bill.units + account.units_lost
+          <= 365 * received_daily(report.flows.ordinary, account.town) / 1_000_000)
   }
 }
 
-fn people_lit(evening: Flow, town: Place, people: Size) -> Size {
-  peak = evening.grid.junctions[Int(town)].demand
-  if peak == 0 { 0 } else { people * evening.delivered[Int(town)] / peak }
+// In whole dollars.
+spec fn fuel_burned(flows: YearFlows, place: Place) -> Int {
+  down = flows.outage else return 365 * burned_daily(flows.ordinary, place) / 1_000_000
+  (
+    (365 - down.days) * burned_daily(flows.ordinary, place)
+      + down.days * burned_daily(down.flows, place)
+  ) / 1_000_000
 }
 
-fn fuel_for(flows: YearFlows) -> Int {
-  claim result == Place.all.sum(place => fuel_burned(flows, place))
-
-  Place.all.sum(place => fuel_bill(flows, place))
+spec fn burned_daily(flows: Day, place: Place) -> Int {
+  10 * burning(flows.day, place)
+    + 5 * burning(flows.evening, place)
+    + 9 * burning(flows.night, place)
 }
 
-fn fuel_bill(flows: YearFlows, place: Place) -> Int {
-  claim result == fuel_burned(flows, place)
-
-  at = Int(place)
-  flows.watt_hours(flow => flow.generated[at] * flow.grid.junctions[at].cost) / watt_hours_per_unit
+spec fn burning(flow: Flow, place: Place) -> Int {
+  flow.generated[Int(place)] * flow.grid.junctions[Int(place)].cost
 }

@@ -1,8 +1,9 @@
 // Orders, games and readings that any test may use. None of them needs a page.
 import ../power/flow { Flow }
+import ./account { Account }
 import ./company { Move }
 import ./readings
-import ./report { Account, Report }
+import ./report { Report }
 import ./valley { Place, Route }
 import ./works { Order }
 
