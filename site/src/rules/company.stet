@@ -1,10 +1,8 @@
 // The company over its thirty years. A game is a list of moves, and everything follows from those.
 import json { Json }
-import ./calendar { Period, Year, last_year }
+import ./calendar { Year, last_year }
 import ./census { Census, first_census, lists_the_towns }
-import ./day
 import ./report { Report }
-import ./storm
 import ./valley
 import ./works { Order, Works }
 import ./year_flows
@@ -37,7 +35,11 @@ pub fn Company.new() -> Company {
 pub fn Company.is_finished(self) -> Bool { @records.size == last_year }
 
 // The year that's about to be run, or the last one once they're all over.
-pub fn Company.year(self) -> Year { min(@records.size + 1, last_year) }
+pub fn Company.year(self) -> Year {
+  claim result == min(@records.size + 1, 30)
+
+  min(@records.size + 1, last_year)
+}
 
 // A company that's overdrawn can still do what's free, such as taking things down.
 pub fn Company.can_afford(self, price: Size) -> Bool { price == 0 or price <= @cash }
@@ -48,25 +50,22 @@ pub fn Company.build(edit self, orders: [Order]) -> Bool {
     order is :plant(place, units) and units > (place.plant?.most else 0)
   }
 
-  spec is_allowed = old @records.size < 30 and not is_too_big
-  claim result == (is_allowed and quoted <= max(0, old @cash))
-  claim if result { @cash == old @cash - quoted } else { identical(self, old self) }
+  // A purchase is refused only if it's too late, too big or too dear. It then changes nothing.
+  claim result == (old @records.size < 30 and not is_too_big and quoted <= max(0, old @cash))
+  claim result or identical(self, old self)
 
   // The company gets what it ordered, and pays for just what it gains, less its trade-ins. Nothing
   // else changes.
   claim if result { works.is_as_ordered(old @works, orders, @works) }
   claim old @cash - @cash == works.price_after_trade_ins(old @works, @works)
   claim identical(@census, old @census) and identical(@records, old @records)
-  claim if works.fits_the_sites(old @works) { works.fits_the_sites(@works) }
 
   // It's now the very company that the preview supposed.
   claim if result { identical(self, (old self).supposing(orders)) }
 
-  // Building never makes money, and never runs up a debt.
+  // Building never makes money, runs up a debt or overfills a site.
   claim min(0, old @cash) <= @cash <= old @cash
-
-  // A trade-in never makes a purchase dearer than the catalog says.
-  claim old @cash - @cash <= works.price_of_additions(old @works, @works)
+  claim if works.fits_the_sites(old @works) { works.fits_the_sites(@works) }
 
   if @is_finished() or not orders.all(order => order.is_possible()) { return false }
   if not @can_afford(@works.price_of_all(orders)) { return false }
@@ -76,6 +75,11 @@ pub fn Company.build(edit self, orders: [Order]) -> Bool {
 
 // Once the thirty years are over, this changes nothing, and returns the last one's report again.
 pub fn Company.run_year(edit self) -> Report {
+  // The year is run on just this company's works and people, so what was paid for anything has no
+  // bearing on it. Report.new says what such a report holds.
+  claim identical(result, Report(old @works, old @census, (old self).year()))
+
+  // The profit goes to the bank and the year into the books, and nothing is bought.
   claim @records.size == min(old @records.size + 1, 30)
   claim if old @records.size < 30 {
     @cash == old @cash + result.profit() and @records == old @records + [record_of(result, @cash)]
@@ -83,27 +87,6 @@ pub fn Company.run_year(edit self) -> Report {
     identical(self, old self)
   }
 
-  // What was paid for anything, with or without a trade-in, has no bearing on the year's report.
-  claim identical(result, Report(old @works, old @census, (old self).year()))
-
-  // The year is run on this company's own lines and generators, for its own people.
-  claim result.year == min(old @records.size + 1, 30)
-  claim every period: Period {
-    day.is_grid_of(
-      result.flows.ordinary.during(period).grid,
-      old @works,
-      old @census,
-      result.year,
-      period,
-    )
-  }
-
-  claim every period: Period {
-    day.is_within_ratings(result.flows.ordinary.during(period), old @works)
-  }
-
-  claim storm.is_storm_of(result.flows.outage, result.flows.ordinary, old @works, result.year)
-  claim result.upkeep == (old @works).upkeep()
   claim identical(@works, old @works) and @spent == old @spent
 
   // Between one year and the next, each town grows by its share of the people who had light, on
