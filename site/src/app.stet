@@ -12,12 +12,14 @@ import ./panels/notes { EngineersNotes }
 import ./panels/plan { Plan }
 import ./panels/timeline { Timeline }
 import ./panels/top_bar { TopBar }
+import ./save
 
 // A preview can take over 200 dispatches, which are several times faster as Wasm.
 const config = site.Config { wasm: ["site/src/power/dispatch"] }
 
 // Starting over erases the game, so the only way to do it is the one that asks the player first.
 claim never uses game.start_over except [top_bar.ask_to_start_over]
+claim never uses save.erase except [game.start_over]
 
 view Page() {
   var listener = shortcuts.Listener()

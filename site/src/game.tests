@@ -3,6 +3,7 @@ import random
 import test_tabs { BrowserTab, css }
 import ./format
 import ./player { cells, open_after, spot, standing }
+import ./rules/company { Move }
 import ./rules/model { Model }
 import ./rules/samples { timber, years }
 import ./rules/valley { towns }

@@ -1,9 +1,9 @@
 // Steps and readings that the page tests share.
 import json
 import test_tabs { BrowserTab, css, open_blank_tab }
-import ./game { Saved }
 import ./rules/company { Move }
 import ./rules/samples { timber }
+import ./save { Saved }
 
 pub fn open_with_save(text: Str) -> BrowserTab {
   tab = open_blank_tab()

@@ -1,6 +1,7 @@
 // The picture of the valley.
 import ../game
 import ../rules/calendar { Period }
+import ../what_if
 import ./frame { Frame }
 import ./layout
 import ./places { Buildings, PlaceLabels }
@@ -63,7 +64,7 @@ view Banners() {
     if game.report.year > game.company.year() {
       <p class="banner">
         <span>"Looking at year {game.report.year}"</span>
-        <button class="link" on.click={game.look_at_present()}>"Back to now"</button>
+        <button class="link" on.click={what_if.look_at_present()}>"Back to now"</button>
       </p>
     }
   </div>

@@ -1,16 +1,16 @@
-// Tells the player what was lost from their saved game.
+// Tells the player of a save that was unreadable, or has purchases that the rules refuse.
 import icons { Icon }
-import ../game
+import ../save
 
 pub view Notices() {
-  if game.has_lost_save {
-    <Notice on.dismiss={game.dismiss_lost_save()}>
+  if save.was_unreadable {
+    <Notice on.dismiss={save.dismiss_unreadable()}>
       "Your saved game couldn’t be read, so a new game has begun."
     </Notice>
   }
-  if game.refusals_to_report.first() is some(first) {
-    count = game.refusals_to_report.size
-    <Notice on.dismiss={game.dismiss_refusals()}>
+  if save.refusals_to_report.first() is some(first) {
+    count = save.refusals_to_report.size
+    <Notice on.dismiss={save.dismiss_refusals()}>
       if count == 1 {
         "1 purchase in your saved game, in year {first.year}, was left out because the rules refuse it."
       } else {

@@ -1,11 +1,11 @@
 import json
 import random
 import test_tabs { BrowserTab, css, open_tab }
-import ../game { Saved }
 import ../player { open_after, open_with_save, save_unheard, spot, standing }
 import ../rules/company { Move }
 import ../rules/model { Model }
 import ../rules/samples { pylons, timber, years }
+import ../save { Saved }
 
 with test_tabs
 
@@ -45,7 +45,7 @@ test "a save that can't be read gets a notice, which stays dismissed" {
   expect notices_in(tab).is_empty()
 }
 
-test "a reload brings back the notice of a lost save only until it's dismissed" {
+test "a reload brings back the notice of an unreadable save only until it's dismissed" {
   tab = open_with_save("[nonsense")
   tab.reload()
   expect notices_in(tab) == [unreadable]
@@ -59,7 +59,7 @@ test "a reload brings back the notice of a lost save only until it's dismissed" 
   expect notices_in(tab) == [unreadable]
 }
 
-test "a reload doesn't bring back the notice of a lost save after starting over" {
+test "a reload doesn't bring back the notice of an unreadable save after starting over" {
   tab = open_with_save(`{"moves":["sell_up"]}`)
   tab.click("New game")
   tab.click("Start over")
@@ -76,7 +76,7 @@ test "a saved purchase that's refused gets a notice, until there's a new game" {
   expect notices_in(tab).is_empty()
 }
 
-test "any damaged save gets a notice" {
+test "any unreadable save gets a notice" {
   damaged = each("", "null", `{"moves":["run_year","run_y`, `{"moves":["sell_up"]}`)
   tab = open_with_save(damaged)
   expect standing(tab)[0] == "1 of 30"
@@ -136,7 +136,7 @@ test "a first visit and a sound save get no notice" {
   expect notices_in(open_after([:build([timber(:alderby_kingsmead)]), :run_year])).is_empty()
 }
 
-test "the player can play on past the notice of a lost save, which a new game clears" {
+test "the player can play on past the notice of an unreadable save, which a new game clears" {
   tab = open_with_save("[nonsense")
   tab.click("Run the year")
   expect standing(tab)[0] == "2 of 30" and notices_in(tab) == [unreadable]
@@ -146,7 +146,7 @@ test "the player can play on past the notice of a lost save, which a new game cl
   expect notices_in(tab).is_empty()
 }
 
-test "the notice of a lost save goes when another tab saves a sound game" {
+test "the notice of an unreadable save goes when another tab saves a sound game" {
   tab = open_with_save("[nonsense")
   _ = open_after(years(5))
   expect standing(tab)[0] == "6 of 30" and notices_in(tab).is_empty()

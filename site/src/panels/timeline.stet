@@ -4,6 +4,7 @@ import ../format
 import ../game
 import ../rules/calendar { Event, last_year }
 import ../rules/company { Record }
+import ../what_if
 
 pub view Timeline() {
   live year = game.report.year
@@ -38,7 +39,7 @@ pub view Timeline() {
         max={last_year}
         style.--years={last_year + 1 - game.company.year()}
         value={@year}
-        on.input={game.look_at(value)}
+        on.input={what_if.look_at(value)}
       />
     </div>
   </section>
