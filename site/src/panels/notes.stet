@@ -1,5 +1,6 @@
 import icons { Icon }
-import ../advice { Note }
+import ../advice/engineer { about_network }
+import ../advice/note { Note }
 import ../game
 
 pub view Notes(notes: List<Note>) {
@@ -19,7 +20,7 @@ pub view Notes(notes: List<Note>) {
 }
 
 pub view EngineersNotes() {
-  live notes = advice.about_network(game.outlook, game.report.year, game.period, game.in_storm)
+  live notes = about_network(game.outlook, game.report.year, game.period, game.in_storm)
 
   <section class="panel engineer" aria-label="Engineer’s notes">
     <h2>"Engineer’s notes"</h2>

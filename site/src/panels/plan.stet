@@ -1,6 +1,6 @@
 // The purchases that the player is weighing up, and what they would do.
 import icons { Icon }
-import ../advice
+import ../advice/preview { about_plan }
 import ../format
 import ../game
 import ../rules/outlook { Outlook }
@@ -94,7 +94,7 @@ view Effects(before: Outlook, after: Outlook) {
       write={format.count}
     />
   </div>
-  <Notes notes={advice.about_plan(before, after)}/>
+  <Notes notes={about_plan(before, after)}/>
 }
 
 // Each town's count is rounded down, so a total can be off by this much for no real reason.

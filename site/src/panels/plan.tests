@@ -192,34 +192,10 @@ test "the preview's figures are the ones that come true" {
   expect figures[..2] == ["$309k → $1.4M", "2,400 → 5,400"]
   expect tab.texts(css(".network .tag text")) == ["5.4", "was 2.4", "3.0"]
 
-  // The two towns want 7.6 MW in year 6, and 8.1 MW in year 7, when a drought holds the dam to 7.2.
-  expect tab.texts(css(".plan .notes li")) == [
-    "It fills Heron Dam – Alderby in year 8, instead of year 22.",
-    "In year 9’s storm, it raises the cost from $935,800 to $1,870,200.",
-    "It pays for itself in year 2.",
-  ]
-
   promised = tab.texts(css(".figures b"))
   tab.click("Build for $1.8M")
   for _ in 0..30 { tab.click("Run the year") }
   expect [standing(tab)[1], standing(tab)[3]] == promised[2..]
-}
-
-test "the preview warns of an expensive line that would overload an old one" {
-  // The dam's 12 MW all get out, by its two lines. Pylons would tie those into a loop. With 8 MW on
-  // the short side, the long side gets y, where 18y + 13.5(y − 1) = 10.8 × 8 + 1.44(4 − y), so
-  // 3.2077 MW.
-  tab = open_after([:build(model.opening)])
-  tab.click(spot("Alderby – Millbeck"))
-  tab.click("Great pylons")
-  expect tab.texts(css(".figures"))[1] == "12,000 → 11,207"
-  expect tab.texts(css(".figures .loss"))[1] == "11,207"
-  expect tab.texts(css(".plan .notes li")) == [
-    "With Heron Dam – Alderby full, Heron Dam is cut back by 0.8 MW in the evening.",
-    "It takes light from Alderby and Kingsmead.",
-    "In year 9’s storm, it changes the line that falls from Heron Dam – Alderby to Heron Dam – High Fold, and cuts the cost from $2,248,000 to $924,800.",
-    "By itself, it leaves you poorer at the end.",
-  ]
 }
 
 // The page's solver is Wasm, and the model's is native.

@@ -1,127 +1,12 @@
-// Puts what matters about the network into sentences.
-import ./format
-import ./power/flow { Flow }
-import ./rules/calendar { Period, Year }
-import ./rules/outlook { Outlook }
-import ./rules/readings
-import ./rules/report { Report }
-import ./rules/valley { Place, Route }
-
-pub type Tone = good | warning | bad | plain
-pub data Note { tone: Tone, key text: Text }
-
-pub fn about_plan(before: Outlook, after: Outlook) -> List<Note> {
-  fillings(before, after)
-    + unconnected(after.now().flows.ordinary.day)
-    + cutbacks(before, after)
-    + dimming(before, after)
-    + reliefs(before, after)
-    + storm_change(before, after)
-    + [payback(before, after)]
-}
-
-// Lines share a sentence if it would say the same of each.
-fn fillings(before: Outlook, after: Outlook) -> List<Note> {
-  this_year = before.now().year
-  var groups = Map<(Year, Year?), List<Text>>()
-  for found in outlook.overloads(before, after) {
-    was = if found.year == this_year { none } else { found.was }
-    groups.get_or_insert((found.year, was), []).push(found.route.title())
-  }
-
-  groups.map(((year, was), lines) => {
-    names = format.list(lines)
-    if year == this_year {
-      limit = if lines.size == 1 { "its limit" } else { "their limits" }
-      return Note { tone: :bad, text: "It pushes {names} to {limit} at once." }
-    }
-
-    otherwise = if was is some(later) { ", instead of year {later}" } else { "" }
-    Note { tone: :warning, text: "It fills {names} in year {year}{otherwise}." }
-  })
-}
-
-fn cutbacks(before: Outlook, after: Outlook) -> List<Note> {
-  (was, planned) = (before.now().flows.ordinary.evening, after.now().flows.ordinary.evening)
-  Place.all.filter_map(place => {
-    lost = min(
-      readings.generated(was, place) - readings.generated(planned, place),
-      readings.stranded(planned, place),
-    )
-    if lost < format.noticeable { return none }
-    Note {
-      tone: :bad,
-      text: "With {full_lines(planned)} full, {place.title} is cut back by {format.megawatts(lost)} in the evening.",
-    }
-  })
-}
-
-fn full_lines(flow: Flow) -> Text {
-  full = Route.all.filter(route => readings.is_full(flow, route))
-  if full is [only] { only.title() } else { "{full.size} lines" }
-}
-
-fn dimming(before: Outlook, after: Outlook) -> List<Note> {
-  dimmed = after.now().accounts
-    .filter(account => account.lit < (before.now().account(account.town)?.lit else 0))
-  if dimmed.is_empty() { return [] }
-  [Note { tone: :bad, text: "It takes light from {titles(dimmed.map(account => account.town))}." }]
-}
-
-fn reliefs(before: Outlook, after: Outlook) -> List<Note> {
-  // It's no relief if the lines are emptier because less is getting through.
-  if after.now().units_without_storm() < before.now().units_without_storm() { return [] }
-
-  year = before.now().year
-  relieved = Route.all.filter(route => {
-    after.works.wire(route) is not none
-      and before.year_full(route) == year
-      and after.year_full(route) != year
-  })
-
-  if relieved.is_empty() { return [] }
-  [Note { tone: :good, text: "It relieves {format.list(relieved.map(route => route.title()))}." }]
-}
-
-fn storm_change(before: Outlook, after: Outlook) -> List<Note> {
-  was = before.reports.first_where(each => calendar.has_storm(each.year)) else return []
-  planned = after.in_year(was.year)
-
-  var changes = List<Text>()
-  match (was.flows.outage?.route, planned.flows.outage?.route) {
-    (some(one), some(other)) if one != other =>
-      changes.push("changes the line that falls from {one.title()} to {other.title()}")
-    (some(one), none) => changes.push("leaves no line to fall, where {one.title()} would have")
-    (none, some(other)) => changes.push("lets {other.title()} fall, where no line would have")
-    else => {}
-  }
-
-  (from, to) = (was.storm_cost(), planned.storm_cost())
-  if from != to {
-    verb = if to < from { "cuts" } else { "raises" }
-    changes.push("{verb} the cost from {format.exact_money(from)} to {format.exact_money(to)}")
-  }
-
-  if changes.is_empty() { return [] }
-  tone: Tone = if to < from { :good } else if to > from { :warning } else { :plain }
-  [Note { tone, text: "In year {was.year}’s storm, it {changes.join(", and ")}." }]
-}
-
-fn payback(before: Outlook, after: Outlook) -> Note {
-  year = outlook.payback_year(before, after)
-    else return Note { tone: :warning, text: "By itself, it leaves you poorer at the end." }
-  Note { tone: :good, text: "It pays for itself in year {year}." }
-}
-
-spec fn is_left_short(ahead: Outlook, flow: Flow, place: Place) -> Bool {
-  place.is_town() and ahead.works.reaches(place) and readings.is_short(flow, place)
-}
-
-spec fn is_all_well(ahead: Outlook, flow: Flow) -> Bool {
-  every place: Place {
-    not is_left_short(ahead, flow, place) and readings.stranded(flow, place) <= 0
-  }
-}
+// The engineer's notes, which say how the company's network stands in some year.
+import ../format
+import ../power/flow { Flow }
+import ../rules/calendar { Period, Year }
+import ../rules/outlook { Outlook }
+import ../rules/readings
+import ../rules/report { Report }
+import ../rules/valley { Place, Route }
+import ./note { Note, full_lines, titles, unconnected }
 
 // What an engineer would say about one time of day in one year, with the most urgent first. No
 // notes means that all's well.
@@ -181,15 +66,6 @@ fn first_step(ahead: Outlook) -> List<Note> {
     + " You’ll see what it does before you pay."
   caution = "Current takes every path that you give it, so a new line can overload an old one."
   [Note { tone: :plain, text: how }, Note { tone: :plain, text: caution }]
-}
-
-fn unconnected(flow: Flow) -> List<Note> {
-  idle = Place.all.filter(
-    place => readings.capacity(flow, place) > 0
-      and not readings.network_of(flow, place).any(other => other.is_town())
-  )
-  if idle.is_empty() { return [] }
-  [Note { tone: :plain, text: "No line leads from {titles(idle)} to a town yet." }]
 }
 
 fn short_towns(ahead: Outlook, flow: Flow) -> List<Place> {
@@ -299,4 +175,14 @@ fn next_trouble(ahead: Outlook, this_year: Year) -> List<Note> {
   [Note { tone: :warning, text: "As things stand, {trouble} in year {year}." }]
 }
 
-fn titles(places: [Place]) -> Text { format.list(places.map(place => Text(place.title))) }
+// The rest is for claims, and is kept apart from the code that it checks.
+
+spec fn is_left_short(ahead: Outlook, flow: Flow, place: Place) -> Bool {
+  place.is_town() and ahead.works.reaches(place) and readings.is_short(flow, place)
+}
+
+spec fn is_all_well(ahead: Outlook, flow: Flow) -> Bool {
+  every place: Place {
+    not is_left_short(ahead, flow, place) and readings.stranded(flow, place) <= 0
+  }
+}
