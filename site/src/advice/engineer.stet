@@ -8,8 +8,8 @@ import ../rules/report { Report }
 import ../rules/valley { Place, Route }
 import ./note { Note, full_lines, titles, unconnected }
 
-// What an engineer would say about one time of day in one year, with the most urgent first. No
-// notes means that all's well.
+// The notes come with the most urgent first: trouble at the time of day that's shown, and then what
+// lies ahead. Failing those, they name any other time with trouble. So no notes means all's well.
 pub fn about_network(ahead: Outlook, year: Year, period: Period, in_storm: Bool) -> List<Note> {
   claim if result.is_empty() {
     every time: Period {
@@ -19,39 +19,29 @@ pub fn about_network(ahead: Outlook, year: Year, period: Period, in_storm: Bool)
 
   claim if calendar.has_storm(year) { not result.is_empty() }
 
-  shown = ahead.in_year(year)
-  flow = shown.flows.during(period, in_storm)
-  fallen = if in_storm { shown.flows.outage?.route } else { none }
-  can_buy = not ahead.is_overdrawn(year)
-  notes = (if can_buy { first_step(ahead) } else { overdraft(year) })
-    + unconnected(shown.flows.ordinary.during(period))
-    + shortage(ahead, flow, fallen, can_buy)
-    + stranding(flow, can_buy)
-    + almanac(ahead, year)
-    + next_trouble(ahead, year)
-  if notes.is_empty() { troubled_times(ahead, shown) } else { notes }
+  notes =
+    about_one_time(ahead, year, period, in_storm) + almanac(ahead, year) + next_trouble(ahead, year)
+  if notes.is_empty() { about_all_times(ahead, ahead.in_year(year)) } else { notes }
 }
 
-fn troubled_times(ahead: Outlook, shown: Report) -> List<Note> {
-  claim result.is_empty()
-    == every time: Period { is_all_well(ahead, shown.flows.ordinary.during(time)) }
+// Something that's wrong, as it's put without and with the purchase that would help.
+type Trouble { bare: Text, with_remedy: Text }
 
-  short =
-    Period.all.filter(time => not short_towns(ahead, shown.flows.ordinary.during(time)).is_empty())
-  stranded =
-    Period.all.filter(time => not stranded_sites(shown.flows.ordinary.during(time)).is_empty())
-  times_note("You’re short of power", short) + times_note("Power is stranded", stranded)
-}
+fn about_one_time(ahead: Outlook, year: Year, period: Period, in_storm: Bool) -> List<Note> {
+  flows = ahead.in_year(year).flows
+  flow = flows.during(period, in_storm)
+  fallen = if in_storm { flows.outage?.route } else { none }
+  idle = unconnected(flows.ordinary.during(period))
+  troubles = shortages(ahead, flow, fallen) + stranding(flow)
 
-fn times_note(trouble: Str, times: [Period]) -> List<Note> {
-  if times.is_empty() { return [] }
-  [Note { tone: :bad, text: "{trouble} {format.list(times.map(time => Text(during(time))))}." }]
-}
-
-table during(time: Period) -> Str {
-  :day     => "by day"
-  :evening => "in the evening"
-  :night   => "at night"
+  // An overdrawn company is never told to buy.
+  if ahead.is_overdrawn(year) {
+    overdraft(year) + idle + troubles.map(trouble => Note { tone: :bad, text: trouble.bare })
+  } else {
+    first_step(ahead)
+      + idle
+      + troubles.map(trouble => Note { tone: :bad, text: trouble.with_remedy })
+  }
 }
 
 fn overdraft(year: Year) -> List<Note> {
@@ -74,15 +64,16 @@ fn short_towns(ahead: Outlook, flow: Flow) -> List<Place> {
   valley.towns.filter(town => ahead.works.reaches(town) and readings.is_short(flow, town))
 }
 
-fn shortage(ahead: Outlook, flow: Flow, fallen: Route?, can_buy: Bool) -> List<Note> {
+// Towns share a sentence if they're short for the same cause.
+fn shortages(ahead: Outlook, flow: Flow, fallen: Route?) -> List<Trouble> {
   short = short_towns(ahead, flow)
-  Cause.all.flat_map(cause => {
-    shortage_note(
-      flow,
-      short.filter(town => cause_for(flow, fallen, town) == cause),
-      cause,
-      can_buy,
-    )
+  Cause.all.filter_map(cause => {
+    towns = short.filter(town => cause_for(flow, fallen, town) == cause)
+    if towns.is_empty() { return none }
+
+    missing = towns.sum(town => readings.demand(flow, town) - readings.delivered(flow, town))
+    problem = "You’re {format.amount(missing)} short in {titles(towns)}. {cause.problem}"
+    Trouble { bare: "{problem}.", with_remedy: "{problem}, so {cause.remedy}." }
   })
 }
 
@@ -101,27 +92,18 @@ fn cause_for(flow: Flow, fallen: Route?, town: Place) -> Cause {
   if is_beside and is_spare_beyond { :cut_off } else { :no_power }
 }
 
-fn shortage_note(flow: Flow, short: [Place], cause: Cause, can_buy: Bool) -> List<Note> {
-  if short.is_empty() { return [] }
-
-  missing = short.sum(town => readings.demand(flow, town) - readings.delivered(flow, town))
-  why = if can_buy { "{cause.problem}, so {cause.remedy}" } else { "{cause.problem}" }
-  [Note { tone: :bad, text: "You’re {format.amount(missing)} short in {titles(short)}. {why}." }]
-}
-
 fn stranded_sites(flow: Flow) -> List<Place> {
   claim result.is_empty() == every place: Place { readings.stranded(flow, place) <= 0 }
 
   Place.all.filter(place => readings.stranded(flow, place) > 0)
 }
 
-fn stranding(flow: Flow, can_buy: Bool) -> List<Note> {
+fn stranding(flow: Flow) -> List<Trouble> {
   held = stranded_sites(flow)
   if held.is_empty() { return [] }
 
   problem = "With {full_lines(flow)} full, power is stranded at {titles(held)}."
-  remedy = if can_buy { " Select a red line to strengthen it." } else { "" }
-  [Note { tone: :bad, text: "{problem}{remedy}" }]
+  [Trouble { bare: problem, with_remedy: "{problem} Select a red line to strengthen it." }]
 }
 
 // An event is announced two years ahead.
@@ -173,6 +155,28 @@ fn next_trouble(ahead: Outlook, this_year: Year) -> List<Note> {
   (year, trouble) =
     (towns + lines).filter(each => each.0 > this_year).min_by(each => each.0) else return []
   [Note { tone: :warning, text: "As things stand, {trouble} in year {year}." }]
+}
+
+fn about_all_times(ahead: Outlook, shown: Report) -> List<Note> {
+  claim result.is_empty()
+    == every time: Period { is_all_well(ahead, shown.flows.ordinary.during(time)) }
+
+  short =
+    Period.all.filter(time => not short_towns(ahead, shown.flows.ordinary.during(time)).is_empty())
+  stranded =
+    Period.all.filter(time => not stranded_sites(shown.flows.ordinary.during(time)).is_empty())
+  times_note("You’re short of power", short) + times_note("Power is stranded", stranded)
+}
+
+fn times_note(trouble: Str, times: [Period]) -> List<Note> {
+  if times.is_empty() { return [] }
+  [Note { tone: :bad, text: "{trouble} {format.list(times.map(time => Text(during(time))))}." }]
+}
+
+table during(time: Period) -> Str {
+  :day     => "by day"
+  :evening => "in the evening"
+  :night   => "at night"
 }
 
 // The rest is for claims, and is kept apart from the code that it checks.

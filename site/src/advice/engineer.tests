@@ -151,19 +151,19 @@ fn drawn_company(edit rng: Rng) -> Company {
 fn expect_true_causes(ahead: Outlook, flow: Flow, fallen: Route? = none) {
   lines = flow.grid.lines.map(line => Line { ..line, limit: 100 * line.limit })
   freed = dispatch(Grid { ..flow.grid, lines })
-  notes = shortage(ahead, flow, fallen, true)
+  notes = shortages(ahead, flow, fallen).map(trouble => trouble.with_remedy)
   for town in valley.towns {
-    named = notes.filter(note => note.text.contains(town.title))
+    named = notes.filter(note => note.contains(town.title))
     expect named.size
       == if ahead.works.reaches(town) and readings.is_short(flow, town) { 1 } else { 0 }
     note = named.first() else continue
 
     network = readings.network_of(flow, town)
     gain = network.sum(place => readings.delivered(freed, place) - readings.delivered(flow, place))
-    if note.text.contains("add a generator") {
+    if note.contains("add a generator") {
       // A kilowatt or so is only rounding.
       expect gain < 1100 and network.any(place => readings.is_short(freed, place))
-    } else if note.text.contains("The fallen line") {
+    } else if note.contains("The fallen line") {
       // Putting it back would bring more.
       var mended = copy lines
       mended[Int(fallen else panic("nothing fell"))].limit = 1_000_000_000
