@@ -243,7 +243,7 @@ The slow models are power/best.tests, rules/model.tests and `settled` in power/d
 them, and the claims' spec functions, apart from the code that they check, or one slip would change
 both.
 
-The page uses Stet's look, icons, data tables, zoomable frame, tabs, dialogs and shortcuts. It leaves
-out extra/undo, since Undo just drops the last saved move, even after a reload. It leaves out toasts
-and tooltips, since its notes and figures have to stay in view, even on a phone, and a toast that
-stayed would cover controls.
+The page uses Stet's look, icons, data tables, zoomable frame, tabs, dialogs and shortcuts. It
+leaves out extra/undo, since Undo just drops the last saved move, even after a reload. It leaves out
+toasts and tooltips, since its notes and figures have to stay in view, even on a phone, and a toast
+that stayed would cover controls.
